@@ -1,0 +1,27 @@
+// Who may do what. An account may do anything with its own notebooks, and nothing with another's.
+// Handlers look inside rows only through these functions.
+
+import server/http
+import server/private_rows { Reader }
+import server/saved_state { Tx }
+
+// Who is asking. The field is private, so that handlers can't read a row themselves.
+pub check Viewer { reader: Reader }
+
+pub fn viewer_for(caller: http.SignedIn<Text>) -> Viewer {
+  claim result.reader.owner == caller.id
+
+  Viewer { reader: private_rows.read_as(caller.id) }
+}
+
+// Who a change is for, which a handler can't set.
+pub fn writer_for(tx: Tx) -> Viewer {
+  claim result.reader.owner == tx.user_id
+
+  Viewer { reader: private_rows.read_as(tx.user_id) }
+}
+
+pub fn Viewer.account(self) -> Str { @reader.owner }
+
+// Where the viewer's notebook with this id is stored.
+pub fn Viewer.row_id(self, id: Str) -> (Text, Text) { (@account(), id) }

@@ -1,0 +1,65 @@
+// These tests run the real server on a simulated network, disk and clock.
+import json
+import server/access_test { Customer }
+import server/request_search
+import server/scenarios { Reply, TestClient, anonymous, as_user, day, kill, start, wait }
+
+with scenarios
+
+fn with_server(scenario: fn()) { scenarios.run(main, scenario) }
+
+fn sign_up(name: Str) -> TestClient {
+  as_user(name).with_login(anonymous().post("/join", "name={name}&password={name}+password", :form))
+}
+
+fn log_in(name: Str) -> TestClient {
+  as_user(name)
+    .with_login(anonymous().post("/login", "name={name}&password={name}+password", :form))
+}
+
+fn create_notebook(client: TestClient, name: Str) -> Reply {
+  client.post("/notebooks", json.object().put("name", name).finish())
+}
+
+test "a notebook is made once for each idempotency key, even across a crash" {
+  with_server(() => {
+    ann = sign_up("ann").with_header("idempotency-key", "k")
+    first = create_notebook(ann, "Recipes")
+    expect first.status() == 201 and first.text_at("name") == "Recipes"
+
+    kill()
+    start([])
+    expect create_notebook(ann, "Recipes").text_at("id") == first.text_at("id")
+  })
+}
+
+test "a notebook needs an account and a name" {
+  with_server(() => {
+    expect create_notebook(anonymous(), "Recipes").status() == 401
+    expect create_notebook(sign_up("ann"), each("", "a".repeat(201))).status() == 400
+  })
+}
+
+fn set_up_customer(name: Str) -> Customer {
+  (owner, spare) = (sign_up(name), log_in(name))
+  Customer { people: [owner], leavers: [(spare, spare.new_request("POST", "/logout", ""))] }
+}
+
+// This and the next test find each route by themselves.
+test "each route keeps customers apart" {
+  set_time_limit(5m)
+  access_test.run(with_server, set_up_customer)
+}
+
+test "no sequence of requests breaks a rule" (seed: request_search.Seed) {
+  request_search.run(with_server, seed, set_up_customer)
+}
+
+test "an old session needs the password to delete the account" {
+  with_server(() => {
+    ann = sign_up("ann")
+    wait(day)
+    expect ann.delete("/me").status() == 403
+    expect ann.call("DELETE", "/me", `{"password":"ann password"}`).status() == 204
+  })
+}
