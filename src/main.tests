@@ -3,6 +3,7 @@ import json
 import server/access_test { Customer }
 import server/request_search
 import server/scenarios { Reply, TestClient, anonymous, as_user, day, kill, start, wait }
+import server/two_worlds
 
 with scenarios
 
@@ -40,12 +41,32 @@ test "a notebook needs an account and a name" {
   })
 }
 
+test "notebooks are listed in pages, shown and deleted" {
+  with_server(() => {
+    ann = sign_up("ann")
+    recipes = create_notebook(ann, "Recipes").text_at("id")
+    _ = create_notebook(ann, "Trips")
+
+    first = ann.get("/notebooks?limit=1")
+    second = ann.get("/notebooks?limit=1&from={first.text_at("next")}")
+    expect first.text_at("notebooks.0.name") == "Recipes"
+    expect second.text_at("notebooks.0.name") == "Trips"
+    expect ann.get("/notebooks/{recipes}").text_at("name") == "Recipes"
+
+    expect ann.delete("/notebooks/{recipes}").status() == 204
+    expect ann.delete("/notebooks/{recipes}").status() == 404
+    expect ann.get("/notebooks/{recipes}").status() == 404
+    expect ann.get("/notebooks").int_at("notebooks.size") == 1
+  })
+}
+
 fn set_up_customer(name: Str) -> Customer {
   (owner, spare) = (sign_up(name), log_in(name))
+  _ = create_notebook(owner, "{name}'s recipes")
   Customer { people: [owner], leavers: [(spare, spare.new_request("POST", "/logout", ""))] }
 }
 
-// This and the next test find each route by themselves.
+// This and the next two tests find each route by themselves.
 test "each route keeps customers apart" {
   set_time_limit(5m)
   access_test.run(with_server, set_up_customer)
@@ -53,6 +74,17 @@ test "each route keeps customers apart" {
 
 test "no sequence of requests breaks a rule" (seed: request_search.Seed) {
   request_search.run(with_server, seed, set_up_customer)
+}
+
+test "nobody else can tell that Ann has a notebook" {
+  two_worlds.run(with_server, worlds => {
+    (ann, bo) = (set_up_customer("ann").people[0], set_up_customer("bo").people[0])
+    _ = worlds.secretly(
+      owner: ann,
+      outsiders: [bo, anonymous()],
+      () => create_notebook(ann, "Recipes"),
+    )
+  })
 }
 
 test "an old session needs the password to delete the account" {
