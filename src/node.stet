@@ -1,0 +1,92 @@
+// The balanced tree. Each node has a key, which is held by just the devices at or below it.
+//
+// A node never changes. Whatever alters the devices below one, even just to rebalance, builds
+// another with a new key. So a key has the same holders for as long as it's in the tree.
+import server/store
+import ./key { Key, KeyMaker }
+
+// The app's own name for a device.
+pub type Device = Text where 1 <= it.size <= 128
+
+pub type Node = leaf(Leaf) | branch(Frozen<Branch>)
+
+pub data Leaf { key: Key, device: Device }
+
+pub type Branch {
+  pub readonly key: Key,
+  pub readonly taller: Node,
+  pub readonly shorter: Node,
+  height: Size,
+  size: Size,
+}
+  // The tree is balanced: at every branch, the two sides differ by at most one level.
+  claim @shorter.height() <= @taller.height() <= @shorter.height() + 1
+  claim @height == @taller.height() + 1
+  claim @size == @taller.size() + @shorter.size()
+
+pub Branch is store.Row
+
+pub fn Node.key(self) -> Key {
+  match self {
+    :leaf(leaf) => leaf.key
+    :branch(branch) => branch.key
+  }
+}
+
+pub fn Node.height(self) -> Size {
+  if self is :branch(branch) { branch.height } else { 0 }
+}
+
+// The number of devices.
+pub fn Node.size(self) -> Size {
+  if self is :branch(branch) { branch.size } else { 1 }
+}
+
+pub fn Node.leaves(self) -> List<Leaf> {
+  match self {
+    :leaf(leaf) => [leaf]
+    :branch(branch) => branch.taller.leaves() + branch.shorter.leaves()
+  }
+}
+
+// Between sides of one height, the emptier counts as shorter, so that joins fill it first.
+fn Node.is_shorter_than(self, other: Node) -> Bool {
+  @height() < other.height() or (@height() == other.height() and @size() < other.size())
+}
+
+fn new_leaf(device: Device, edit maker: KeyMaker) -> Node {
+  :leaf(Leaf { key: maker.next(), device })
+}
+
+fn new_branch(a: Node, b: Node, edit maker: KeyMaker) -> Node {
+  require -1 <= a.height() - b.height() <= 1
+
+  (taller, shorter) = if a.is_shorter_than(b) { (b, a) } else { (a, b) }
+  (height, size) = (taller.height() + 1, a.size() + b.size())
+  :branch(Frozen.of(Branch { key: maker.next(), taller, shorter, height, size }))
+}
+
+// Makes one balanced tree of two. The devices have no order to keep, so this needs no rotations: a
+// tree that's too short to pair with the other sinks down that one's shorter side until it fits.
+pub fn merge(a: Node, b: Node, edit maker: KeyMaker) -> Node {
+  claim max(a.height(), b.height()) <= result.height() <= max(a.height(), b.height()) + 1
+
+  (high, low) = if a.is_shorter_than(b) { (b, a) } else { (a, b) }
+  if high is :branch(top) and top.height > low.height() + 1 {
+    lowered = merge(top.shorter, low, edit maker)
+    return new_branch(top.taller, lowered, edit maker)
+  }
+
+  new_branch(high, low, edit maker)
+}
+
+// Builds a tree of new devices, as low as it can be.
+pub fn build(devices: [Device], edit maker: KeyMaker) -> Node {
+  require not devices.is_empty()
+
+  if devices.size == 1 { return new_leaf(devices[0], edit maker) }
+  half = devices.size / 2
+  first = build(devices[..half], edit maker)
+  second = build(devices[half..], edit maker)
+  merge(first, second, edit maker)
+}
