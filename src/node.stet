@@ -90,3 +90,40 @@ pub fn build(devices: [Device], edit maker: KeyMaker) -> Node {
   second = build(devices[half..], edit maker)
   merge(first, second, edit maker)
 }
+
+pub fn Node.has_any_of(self, devices: Set<Device>) -> Bool {
+  match self {
+    :leaf(leaf) => devices.has(leaf.device)
+    :branch(branch) => branch.taller.has_any_of(devices) or branch.shorter.has_any_of(devices)
+  }
+}
+
+// Merges what's left of two trees, either of which may be gone.
+pub fn merge_remains(a: Node?, b: Node?, edit maker: KeyMaker) -> Node? {
+  first = a else return b
+  second = b else return a
+  merge(first, second, edit maker)
+}
+
+// Returns the tree without the `leaving` devices, or none if it's then empty. It rebuilds each
+// branch above them once, however many of them share it.
+//
+// A device from `waiting` takes each leaf that's freed, since the keys above that one have to be
+// replaced anyway.
+pub fn Node.without(
+  self,
+  leaving: Set<Device>,
+  edit waiting: List<Device>,
+  edit maker: KeyMaker,
+) -> Node? {
+  if not @has_any_of(leaving) { return self }
+
+  match self {
+    :leaf(_) => new_leaf(try waiting.pop(), edit maker)
+    :branch(branch) => {
+      taller = branch.taller.without(leaving, edit waiting, edit maker)
+      shorter = branch.shorter.without(leaving, edit waiting, edit maker)
+      merge_remains(taller, shorter, edit maker)
+    }
+  }
+}
