@@ -19,6 +19,12 @@ pub fn KeyTree.notebook_key(self) -> Key? {
   if @top is none { none } else { key.notebook_key(@epoch) }
 }
 
+// Every key that's in use.
+pub fn KeyTree.keys(self) -> List<Key> {
+  top = @top else return []
+  top.keys() + [key.notebook_key(@epoch)]
+}
+
 // Runs one batch. A device that's in both `leaving` and `joining` starts afresh, with a new key of
 // its own.
 pub fn KeyTree.after_batch(self, leaving: Set<Device>, joining: [Device]) -> KeyTree {

@@ -49,6 +49,14 @@ pub fn Node.leaves(self) -> List<Leaf> {
   }
 }
 
+// Every key at or below this node.
+pub fn Node.keys(self) -> List<Key> {
+  match self {
+    :leaf(leaf) => [leaf.key]
+    :branch(branch) => branch.taller.keys() + branch.shorter.keys() + [branch.key]
+  }
+}
+
 // Between sides of one height, the emptier counts as shorter, so that joins fill it first.
 fn Node.is_shorter_than(self, other: Node) -> Bool {
   @height() < other.height() or (@height() == other.height() and @size() < other.size())
