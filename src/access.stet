@@ -5,7 +5,8 @@ import error
 import server/http
 import server/private_rows { Private, Reader }
 import server/saved_state { Tx }
-import ./state { Notebook, State }
+import ./notebook { Notebook }
+import ./state { State }
 
 // Who is asking. The field is private, so that handlers can't read a row themselves.
 pub check Viewer { reader: Reader }
@@ -29,7 +30,7 @@ pub fn Viewer.account(self) -> Str { @reader.owner }
 pub fn Viewer.row_id(self, id: Str) -> (Text, Text) { (@account(), id) }
 
 // Returns none if the notebook isn't the viewer's.
-pub fn read_notebook(viewer: Viewer, stored: Private<Notebook>) -> Notebook? {
+pub fn read_notebook(viewer: Viewer, stored: Private<Notebook>) -> read Notebook? {
   claim if result is not none { stored.owner == viewer.reader.owner }
 
   stored.read(viewer.reader)

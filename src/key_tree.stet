@@ -13,6 +13,8 @@ pub fn KeyTree.size(self) -> Size { @top?.size() else 0 }
 
 pub fn KeyTree.leaves(self) -> List<Leaf> { @top?.leaves() else [] }
 
+pub fn KeyTree.devices(self) -> List<Device> { @leaves().map(leaf => leaf.device) }
+
 // The key that locks the notes. It's kept above the tree, because a removal can leave an old key at
 // the top, and the notebook's has to be new in every epoch.
 pub fn KeyTree.notebook_key(self) -> Key? {

@@ -60,9 +60,53 @@ test "notebooks are listed in pages, shown and deleted" {
   })
 }
 
+// Makes a notebook, and returns its path.
+fn new_notebook(client: TestClient) -> Text {
+  "/notebooks/{create_notebook(client, "Recipes").text_at("id")}"
+}
+
+fn queue(client: TestClient, path: Str, remove: [Text] = [], join: [Text] = []) -> Reply {
+  client.post("{path}/queue", json.object().put("remove", remove).put("join", join).finish())
+}
+
+test "queued changes survive a crash" {
+  with_server(() => {
+    ann = sign_up("ann")
+    path = new_notebook(ann)
+    expect queue(ann, path, join: ["phone", "laptop", "tablet"]).int_at("queued_joins") == 3
+    expect queue(ann, path, remove: ["tablet"]).int_at("queued_joins") == 2
+
+    kill()
+    start([])
+    expect ann.get("{path}/devices").json_at("joining") == `["laptop","phone"]`
+  })
+}
+
+test "a refused request says which device was wrong, and queues nothing" {
+  with_server(() => {
+    ann = sign_up("ann")
+    path = new_notebook(ann)
+    _ = queue(ann, path, join: ["phone"])
+
+    stranger = queue(ann, path, remove: ["phone", "fone"])
+    expect stranger.status() == 409 and stranger.text_at("error") == "not_a_member"
+    expect stranger.text_at("field") == "remove[1]"
+
+    twice = queue(ann, path, join: ["laptop", "phone"])
+    expect twice.status() == 409 and twice.text_at("error") == "already_a_member"
+    expect twice.text_at("field") == "join[1]"
+
+    crowd = List.filled_by(5_000, i => "d{i}")
+    expect queue(ann, path, join: crowd).text_at("error") == "too_many_devices"
+    expect queue(ann, path, join: [each("", "a".repeat(129))]).status() == 400
+    expect ann.get("{path}/devices").json_at("joining") == `["phone"]`
+  })
+}
+
 fn set_up_customer(name: Str) -> Customer {
   (owner, spare) = (sign_up(name), log_in(name))
-  _ = create_notebook(owner, "{name}'s recipes")
+  path = "/notebooks/{create_notebook(owner, "{name}'s recipes").text_at("id")}"
+  _ = queue(owner, path, join: ["{name}-phone", "{name}-laptop", "{name}-tablet"])
   Customer { people: [owner], leavers: [(spare, spare.new_request("POST", "/logout", ""))] }
 }
 

@@ -4,25 +4,51 @@ import server/http { Created, Reply, Request, Response, SignedIn }
 import server/private_rows { Private }
 import server/verbs { Verbs }
 import ./access
-import ./state { database, Notebook, NotebookName }
+import ./key { Epoch }
+import ./node { Device }
+import ./notebook { Name, Notebook }
+import ./state { database }
 
 pub fn add_routes(edit router: http.Router<Text>) {
   router.write("POST /notebooks", create)
   router.read("GET /notebooks", list)
   router.read("GET /notebooks/:id", show)
+  router.read("GET /notebooks/:id/devices", show_devices)
   router.write("DELETE /notebooks/:id", delete)
 }
 
-data Summary is Json { id: Text, name: Text }
+pub data Summary {
+  id: Text,
+  name: Text,
+  epoch: Epoch,
+  notebook_key: Text?,
+  device_count: Int,
+  queued_removals: Int,
+  queued_joins: Int,
+}
 
-data NewNotebook is Json { name: NotebookName }
+pub Summary is Json { writes_null = true }
+
+pub fn summary(id: Str, of: Notebook) -> Summary {
+  Summary {
+    id,
+    name: of.name,
+    epoch: of.tree.epoch,
+    notebook_key: of.tree.notebook_key()?.label(),
+    device_count: of.tree.size(),
+    queued_removals: of.leaving.size,
+    queued_joins: of.joining.size,
+  }
+}
+
+data NewNotebook is Json { name: Name }
 
 fn create(caller: SignedIn<Text>, request: Request, new: NewNotebook) -> Response {
   database.write(request, caller, (state, tx) => {
     viewer = access.writer_for(tx)
-    id = tx.new_id()
-    state.notebooks.insert(viewer.row_id(id), Private(tx.user_id, Notebook { name: new.name }))
-    Created(Summary { id, name: new.name }).respond()
+    (id, made) = (tx.new_id(), Notebook(new.name))
+    state.notebooks.insert(viewer.row_id(id), Private(tx.user_id, made))
+    Created(summary(id, made)).respond()
   })
 }
 
@@ -37,8 +63,7 @@ fn list(caller: SignedIn<Text>, request: Request, wanted: WantedPage) -> Page {
     viewer = access.viewer_for(caller)
     rows = state.notebooks.all().under(viewer.account())
     page = rows.page(wanted.from, wanted.limit, ((_, id), stored) => {
-      notebook = try access.read_notebook(viewer, stored)
-      Summary { id, name: notebook.name }
+      summary(id, try access.read_notebook(viewer, stored))
     })
 
     Page { notebooks: page.items, next: page.next }
@@ -47,8 +72,20 @@ fn list(caller: SignedIn<Text>, request: Request, wanted: WantedPage) -> Page {
 
 fn show(caller: SignedIn<Text>, request: Request, id: Str) -> Summary {
   database.read(request, state => {
-    notebook = access.notebook(state, access.viewer_for(caller), id)
-    Summary { id, name: notebook.name }
+    summary(id, access.notebook(state, access.viewer_for(caller), id))
+  })
+}
+
+data Devices is Json { devices: List<Device>, leaving: List<Device>, joining: List<Device> }
+
+fn show_devices(caller: SignedIn<Text>, request: Request, id: Str) -> Devices {
+  database.read(request, state => {
+    found = access.notebook(state, access.viewer_for(caller), id)
+    Devices {
+      devices: found.tree.devices().sorted(),
+      leaving: found.leaving.keys().sorted(),
+      joining: found.joining.keys().sorted(),
+    }
   })
 }
 

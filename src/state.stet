@@ -3,12 +3,9 @@
 import server/private_rows { Private }
 import server/saved_state { Tx }
 import server/store
+import ./notebook { Notebook }
 
 const max_notebooks = 10_000
-
-pub type NotebookName = Text where 1 <= it.size <= 200
-
-pub data Notebook { name: NotebookName }
 
 // Rows are found by their account and their notebook's id.
 pub type State { pub notebooks: store.Table<(Text, Text), Private<Notebook>> = store.Table() }

@@ -13,7 +13,7 @@ fn is_allowed(user_id: Str, make_edit: fn(edit State)) -> Bool {
 }
 
 fn add_notebook(edit state: State, owner: Str, number: Int) {
-  state.notebooks.put((owner, "{number}"), Private(owner, Notebook { name: "Recipes" }))
+  state.notebooks.put((owner, "{number}"), Private(owner, Notebook("Recipes")))
 }
 
 test "an account can change only its own notebooks" {
@@ -23,7 +23,7 @@ test "an account can change only its own notebooks" {
 }
 
 test "a notebook belongs to the account that made it" {
-  notebook = Private("ann", Notebook { name: "Recipes" })
+  notebook = Private("ann", Notebook("Recipes"))
   expect not is_allowed("bo", state => state.notebooks.insert(("bo", "1"), notebook))
 }
 

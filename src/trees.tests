@@ -31,7 +31,7 @@ pub fn Draw.batch_for(self, members: Set<Device>) -> Batch {
   batch
 }
 
-pub fn members_of(tree: KeyTree) -> Set<Device> { Set.of(tree.leaves().map(leaf => leaf.device)) }
+pub fn members_of(tree: KeyTree) -> Set<Device> { Set.of(tree.devices()) }
 
 // Each key of the tree, with the devices below it.
 pub fn holders_of(tree: KeyTree) -> Map<Key, Set<Device>> {

@@ -1,0 +1,45 @@
+// A notebook: its tree of keys, and the joins and removals that wait for its next batch.
+import server/store
+import ./key_tree { KeyTree }
+import ./node { Device }
+
+pub const max_devices = 5_000
+
+pub type Name = Text where 1 <= it.size <= 200
+
+// `leaving` has only devices of the tree. One of those is in `joining` only if it's also leaving.
+pub type Notebook {
+  pub readonly name: Name,
+  pub readonly tree: KeyTree = KeyTree(),
+  pub readonly leaving: Set<Device> = Set(),
+  pub readonly joining: Set<Device> = Set(),
+}
+
+pub Notebook is store.Row
+
+pub fn Notebook.new(name: Name) -> Notebook { Notebook { name } }
+
+// A number is a position in the list of removals, or of joins.
+pub type Refusal = not_a_member(Size) | already_a_member(Size) | too_many_devices
+
+// Returns the notebook with these changes queued, the removals first. Removing a device that's
+// only queued to join cancels its join.
+pub fn Notebook.with_queued(self, removals: [Device], joins: [Device]) -> Notebook {
+  members = Set.of(@tree.devices())
+  var leaving = copy @leaving, joining = copy @joining
+
+  for at, device in removals {
+    if not members.has(device) and not @joining.has(device) { fail Refusal.not_a_member(at) }
+    if members.has(device) { leaving.add(device) }
+    _ = joining.swap_remove(device)
+  }
+
+  for at, device in joins {
+    is_staying = members.has(device) and not leaving.has(device)
+    if is_staying or joining.has(device) { fail Refusal.already_a_member(at) }
+    joining.add(device)
+  }
+
+  if members.size - leaving.size + joining.size > max_devices { fail Refusal.too_many_devices }
+  Notebook { ..self, leaving, joining }
+}
