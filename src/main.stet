@@ -13,6 +13,7 @@ import server/saved_state
 import ./access
 import ./accounts
 import ./batches
+import ./instructions
 import ./notebooks
 import ./state { database }
 
@@ -25,6 +26,7 @@ fn add_routes(edit router: http.Router<Text>) {
   accounts.add_routes(edit router)
   notebooks.add_routes(edit router)
   batches.add_routes(edit router)
+  instructions.add_routes(edit router)
   router.health("/healthz", () => true)
 }
 

@@ -1,5 +1,6 @@
 // These tests run the real server on a simulated network, disk and clock.
 import json
+import tasks
 import server/access_test { Customer }
 import server/request_search
 import server/scenarios { Reply, TestClient, anonymous, as_user, day, kill, start, wait }
@@ -103,10 +104,115 @@ test "a refused request says which device was wrong, and queues nothing" {
   })
 }
 
+fn run_batch(client: TestClient, path: Str) -> Reply { client.post("{path}/batches", "") }
+
+// Makes a notebook that's at epoch 1. The own keys of a, b, c and d are k1.1, k1.2, k1.4 and k1.5.
+// Above a and b is k1.3, above c and d is k1.6, and above those is k1.7.
+fn notebook_of_four(client: TestClient) -> Text {
+  path = new_notebook(client)
+  _ = queue(client, path, join: ["a", "b", "c", "d"])
+  expect run_batch(client, path).status() == 200
+  path
+}
+
+test "a batch says what to make, deliver and retire, and its plan survives a crash" {
+  with_server(() => {
+    ann = sign_up("ann")
+    path = notebook_of_four(ann)
+    _ = queue(ann, path, remove: ["a"], join: ["e"])
+    batch = run_batch(ann, path)
+    expect batch.json_at("removed") == `["a"]`
+    expect batch.json_at("retired_keys") == `["k1.1","k1.3","k1.7","k1.0"]`
+    expect batch.int_at("plan.since") == 1 and batch.int_at("plan.epoch") == 2
+    expect batch.text_at("plan.notebook_key") == "k2.0"
+    expect batch.json_at("plan.device_keys") == `[{"device":"e","key":"k2.1"}]`
+    expect batch.json_at("plan.new_keys") == `["k2.2","k2.3","k2.0"]`
+    expect batch.json_at("plan.deliveries")
+      == `[{"key":"k2.2","under":"k2.1"},`
+        + `{"key":"k2.2","under":"k1.2"},{"key":"k2.3","under":"k2.2"},`
+        + `{"key":"k2.3","under":"k1.6"},{"key":"k2.0","under":"k2.3"}]`
+
+    kill()
+    start([])
+    expect ann.get("{path}/plan?since=1").body == batch.json_at("plan")
+    expect ann.get("{path}/devices").body
+      == `{"devices":["b","c","d","e"],"leaving":[],"joining":[]}`
+    expect run_batch(ann, path).text_at("error") == "nothing_queued"
+  })
+}
+
+test "a plan can start from any epoch that has happened" {
+  with_server(() => {
+    ann = sign_up("ann")
+    path = notebook_of_four(ann)
+    whole = ann.get("{path}/plan")
+    expect whole.int_at("device_keys.size") == 4 and whole.int_at("deliveries.size") == 7
+    expect ann.get("{path}/plan?since=1").int_at("deliveries.size") == 0
+    expect ann.get("{path}/plan?since=2").text_at("error") == "future_epoch"
+    expect ann.get("{path}/plan?since=-1").status() == 400
+  })
+}
+
+test "removing every device retires every key" {
+  with_server(() => {
+    ann = sign_up("ann")
+    path = notebook_of_four(ann)
+    _ = queue(ann, path, remove: ["a", "b", "c", "d"])
+    batch = run_batch(ann, path)
+    expect batch.int_at("retired_keys.size") == 8 and batch.int_at("plan.deliveries.size") == 0
+    expect batch.json_at("plan.notebook_key") == "null"
+  })
+}
+
+// With `only: []` there are no faults, and just the order of the server's tasks changes.
+test "when callers remove devices and run batches at once, each removal is in just one batch" {
+  with_server(() => {
+    ann = sign_up("ann")
+    path = notebook_of_four(ann)
+    devices: List<Text> = ["a", "b", "c"]
+    replies = simulate(only: [], () => tasks.map(devices, device => {
+      expect queue(ann, path, remove: [device]).status() == 200
+      run_batch(ann, path)
+    }))
+
+    batches = replies.filter(reply => reply.status() == 200)
+    expect batches.size + replies.count(reply => reply.contains("nothing_queued")) == 3
+    removed =
+      batches.flat_map(batch => json.try_decode<List<Text>>(batch.json_at("removed")) else [])
+    expect removed.sorted() == devices
+    expect batches.map(batch => batch.int_at("plan.epoch")).sorted()
+      == List.filled_by(batches.size, i => i + 2)
+    expect ann.get("{path}/devices").json_at("devices") == `["d"]`
+  })
+}
+
+// This runs with a crash, a power loss, a full disk or a failed sync at each write in turn.
+test "whatever fails, an acknowledged removal is kept and a retry doesn't run it twice" {
+  with_server(() => {
+    ann = sign_up("ann")
+    path = notebook_of_four(ann)
+    (queuer, runner) =
+      (ann.with_header("idempotency-key", "q"), ann.with_header("idempotency-key", "r"))
+    (queued, ran) = simulate(() => (queue(queuer, path, remove: ["a"]), run_batch(runner, path)))
+
+    saved = ann.get("{path}/devices")
+    is_gone = saved.json_at("devices") == `["b","c","d"]`
+    if queued.end is :status(200) { expect is_gone or saved.json_at("leaving") == `["a"]` }
+    if ran.end is :status(200) { expect is_gone }
+
+    expect queue(queuer, path, remove: ["a"]).status() == 200
+    retried = run_batch(runner, path)
+    expect retried.json_at("removed") == `["a"]` and ann.get(path).int_at("epoch") == 2
+    if ran.end is :status(200) { expect retried.body == ran.body }
+  })
+}
+
 fn set_up_customer(name: Str) -> Customer {
   (owner, spare) = (sign_up(name), log_in(name))
   path = "/notebooks/{create_notebook(owner, "{name}'s recipes").text_at("id")}"
   _ = queue(owner, path, join: ["{name}-phone", "{name}-laptop", "{name}-tablet"])
+  _ = run_batch(owner, path)
+  _ = queue(owner, path, remove: ["{name}-tablet"], join: ["{name}-watch"])
   Customer { people: [owner], leavers: [(spare, spare.new_request("POST", "/logout", ""))] }
 }
 

@@ -43,3 +43,12 @@ pub fn Notebook.with_queued(self, removals: [Device], joins: [Device]) -> Notebo
   if members.size - leaving.size + joining.size > max_devices { fail Refusal.too_many_devices }
   Notebook { ..self, leaving, joining }
 }
+
+pub fn Notebook.has_queued_changes(self) -> Bool {
+  not (@leaving.is_empty() and @joining.is_empty())
+}
+
+// Runs everything that's queued as one batch.
+pub fn Notebook.after_batch(self) -> Notebook {
+  Notebook { name: @name, tree: @tree.after_batch(@leaving, @joining.keys()) }
+}

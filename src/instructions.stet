@@ -1,0 +1,65 @@
+// The routes that tell the app which keys to deliver, and the form of their replies.
+import error
+import json { Json }
+import server/http { Request, SignedIn }
+import server/verbs { Verbs }
+import ./access
+import ./key { Epoch }
+import ./key_tree { KeyTree }
+import ./node { Device }
+import ./plan { Delivery }
+import ./state { database }
+
+pub fn add_routes(edit router: http.Router<Text>) {
+  router.read("GET /notebooks/:id/plan", show_plan)
+}
+
+pub data Step is Json { key: Text, under: Text }
+
+fn steps_of(deliveries: [Delivery]) -> List<Step> {
+  deliveries.map(delivery => Step { key: delivery.key.label(), under: delivery.under.label() })
+}
+
+pub data DeviceKey is Json { device: Device, key: Text }
+
+// All that the app has to do to take every device from epoch `since` to `epoch`.
+pub data Plan {
+  since: Epoch,
+  epoch: Epoch,
+  notebook_key: Text?,
+  device_keys: List<DeviceKey>,
+  new_keys: List<Text>,
+  deliveries: List<Step>,
+}
+
+pub Plan is Json { writes_null = true }
+
+pub fn plan_of(tree: KeyTree, since: Epoch) -> Plan {
+  joined = tree.leaves().filter(leaf => leaf.key.epoch > since)
+  deliveries = steps_of(plan.deliveries(tree, since))
+  Plan {
+    since,
+    epoch: tree.epoch,
+    notebook_key: tree.notebook_key()?.label(),
+    device_keys: joined.map(leaf => DeviceKey { device: leaf.device, key: leaf.key.label() }),
+    new_keys: Set.of(deliveries.map(step => step.key)).keys(),
+    deliveries,
+  }
+}
+
+// An empty answer would tell a caller that's somehow ahead that it's up to date.
+fn check_has_happened(tree: KeyTree, since: Epoch) {
+  if since > tree.epoch {
+    fail error.conflict("The notebook hasn't reached that epoch.", code: "future_epoch")
+  }
+}
+
+data WantedPlan is http.Query { since: Epoch = 0 }
+
+fn show_plan(caller: SignedIn<Text>, request: Request, id: Str, wanted: WantedPlan) -> Plan {
+  database.read(request, state => {
+    notebook = access.notebook(state, access.viewer_for(caller), id)
+    check_has_happened(notebook.tree, wanted.since)
+    plan_of(notebook.tree, wanted.since)
+  })
+}
