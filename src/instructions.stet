@@ -12,6 +12,7 @@ import ./state { database }
 
 pub fn add_routes(edit router: http.Router<Text>) {
   router.read("GET /notebooks/:id/plan", show_plan)
+  router.read("GET /notebooks/:id/catch-up", show_catch_up)
 }
 
 pub data Step is Json { key: Text, under: Text }
@@ -61,5 +62,36 @@ fn show_plan(caller: SignedIn<Text>, request: Request, id: Str, wanted: WantedPl
     notebook = access.notebook(state, access.viewer_for(caller), id)
     check_has_happened(notebook.tree, wanted.since)
     plan_of(notebook.tree, wanted.since)
+  })
+}
+
+data WantedCatchUp is http.Query { device: Device, since: Epoch = 0 }
+
+data CatchUpReply is Json { epoch: Epoch, notebook_key: Text, device_key: Text, steps: List<Step> }
+
+fn show_catch_up(
+  caller: SignedIn<Text>,
+  request: Request,
+  id: Str,
+  wanted: WantedCatchUp,
+) -> CatchUpReply {
+  database.read(request, state => {
+    notebook = access.notebook(state, access.viewer_for(caller), id)
+    check_has_happened(notebook.tree, wanted.since)
+
+    // A device that's known to be lost mustn't be helped to newer keys while its batch waits.
+    if notebook.leaving.has(wanted.device) {
+      fail error.conflict("The device is queued for removal.", code: "leaving")
+    }
+
+    found = plan.catch_up(notebook.tree, wanted.device, wanted.since)
+      else fail error.new(404, "The device isn't in the notebook.", code: "not_a_member")
+
+    CatchUpReply {
+      epoch: notebook.tree.epoch,
+      notebook_key: key.notebook_key(notebook.tree.epoch).label(),
+      device_key: found.device_key.label(),
+      steps: steps_of(found.steps),
+    }
   })
 }

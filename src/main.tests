@@ -164,6 +164,42 @@ test "removing every device retires every key" {
   })
 }
 
+test "a device that was offline for weeks skips the keys that came and went" {
+  with_server(() => {
+    before = sign_up("ann")
+    path = notebook_of_four(before)
+    for (leaving, joining) in [("a", "e"), ("e", "f"), ("f", "g")] {
+      _ = queue(before, path, remove: [leaving], join: [joining])
+      _ = run_batch(before, path)
+      wait(day * 7)
+    }
+
+    ann = log_in("ann")
+    expect ann.get("{path}/catch-up?device=c&since=1").body
+      == `{"epoch":4,"notebook_key":"k4.0","device_key":"k1.4","steps":[`
+        + `{"key":"k4.3","under":"k1.6"},{"key":"k4.0","under":"k4.3"}]}`
+    expect ann.get("{path}/catch-up?device=c").json_at("steps.0") == `{"key":"k1.6","under":"k1.4"}`
+    expect ann.get("{path}/catch-up?device=c&since=4").json_at("steps") == "[]"
+    expect ann.get("{path}/catch-up?device=c&since=5").text_at("error") == "future_epoch"
+  })
+}
+
+test "a device can't catch up before it has joined, or once its removal is queued" {
+  with_server(() => {
+    ann = sign_up("ann")
+    path = notebook_of_four(ann)
+    _ = queue(ann, path, remove: ["a", "b"], join: ["b", "Jo's phone/2"])
+    newcomer = "{path}/catch-up?device=Jo%27s%20phone%2F2"
+    expect ann.get("{path}/catch-up?device={each("a", "b")}").text_at("error") == "leaving"
+    expect ann.get(newcomer).status() == 404
+
+    _ = run_batch(ann, path)
+    expect ann.get("{path}/catch-up?device=a").text_at("error") == "not_a_member"
+    expect ann.get("{path}/catch-up?device=b").text_at("device_key").starts_with("k2.")
+    expect ann.get(newcomer).status() == 200
+  })
+}
+
 // With `only: []` there are no faults, and just the order of the server's tasks changes.
 test "when callers remove devices and run batches at once, each removal is in just one batch" {
   with_server(() => {
@@ -213,6 +249,7 @@ fn set_up_customer(name: Str) -> Customer {
   _ = queue(owner, path, join: ["{name}-phone", "{name}-laptop", "{name}-tablet"])
   _ = run_batch(owner, path)
   _ = queue(owner, path, remove: ["{name}-tablet"], join: ["{name}-watch"])
+  _ = owner.get("{path}/catch-up?device={name}-phone&since=0")
   Customer { people: [owner], leavers: [(spare, spare.new_request("POST", "/logout", ""))] }
 }
 
@@ -227,6 +264,7 @@ test "no sequence of requests breaks a rule" (seed: request_search.Seed) {
 }
 
 test "nobody else can tell that Ann has a notebook" {
+  set_time_limit(5m)
   two_worlds.run(with_server, worlds => {
     (ann, bo) = (set_up_customer("ann").people[0], set_up_customer("bo").people[0])
     _ = worlds.secretly(

@@ -42,6 +42,13 @@ pub fn Node.size(self) -> Size {
   if self is :branch(branch) { branch.size } else { 1 }
 }
 
+pub fn Node.has(self, device: Device) -> Bool {
+  match self {
+    :leaf(leaf) => leaf.device == device
+    :branch(branch) => branch.taller.has(device) or branch.shorter.has(device)
+  }
+}
+
 pub fn Node.leaves(self) -> List<Leaf> {
   match self {
     :leaf(leaf) => [leaf]
