@@ -9,7 +9,15 @@ import web
 data Login is Json { name: Text, password: Text }
 data Joined is Json { token: Text }
 data NewNotebook is Json { name: Text }
-data Notebook is Json { id: Text }
+data Notebook is Json { id: Text, device_count: Int }
+data Changes is Json { remove: List<Text>, join: List<Text> }
+data Step is Json { key: Text, under: Text }
+data Plan is Json { notebook_key: Text, new_keys: List<Text>, deliveries: List<Step> }
+data Batch is Json { retired_keys: List<Text>, plan: Plan }
+data CatchUp is Json { notebook_key: Text, device_key: Text, steps: List<Step> }
+data Devices is Json { devices: List<Text> }
+
+const max_devices = 5_000
 
 // Starts the server, and waits until it says that it's ready.
 fn start() -> exec.Child {
@@ -20,17 +28,54 @@ fn start() -> exec.Child {
   server
 }
 
+fn ensure(holds: Bool, what: Str) {
+  if not holds { panic("expected that {what}") }
+}
+
+// The most devices that a notebook can have, with the longest names.
+fn full_house(prefix: Str) -> List<Text> {
+  List.filled_by(max_devices, i => "{prefix}{i}".pad_end(128, 'x'))
+}
+
+fn run_batch(api: web.Client, id: Str, remove: [Text], join: [Text]) -> Batch {
+  _ = api.post_json<Notebook>("/notebooks/{id}/queue", json.encode(Changes { remove, join }))
+  api.post_json<Batch>("/notebooks/{id}/batches", "\{}")
+}
+
 fn main() {
   url = settings.url("URL") else panic("URL isn't set")
   var api = web.Client { site: web.site(url) }, server = start()
   login = Login { name: "ann", password: "a long password" }
   token = api.post_json<Joined>("/join", json.encode(login)).token
   api.auth = web.bearer_from_secret(copy token, url)
+  id = api.post_json<Notebook>("/notebooks", json.encode(NewNotebook { name: "Recipes" })).id
 
-  // The account is really on the disk.
+  (first, second) = (full_house("a"), full_house("b"))
+  _ = run_batch(api, id, [], first)
+  replaced = run_batch(api, id, first, second)
+  ensure(replaced.retired_keys.size == 2 * max_devices, "replacing every device retires every key")
+
+  one_less = run_batch(api, id, second[..1], [])
+  ensure(one_less.plan.new_keys.size <= 13, "one removal makes few keys")
+  thinned = run_batch(api, id, List.filled_by(2_000, i => second[2 * i + 1]), [])
+
+  // The tree is really on the disk.
   _ = exec.stop(server, :kill, 0s)
   server = start()
-  _ = api.post_json<Notebook>("/notebooks", json.encode(NewNotebook { name: "Recipes" }))
+  devices = api.get_json<Devices>("/notebooks/{id}/devices").devices
+  ensure(devices.size == 2_999, "the other devices remain")
+  ensure(api.get_json<Plan>("/notebooks/{id}/plan?since=3") == thinned.plan, "the plan is kept")
+
+  for at in 0..devices.size by 50 {
+    found = api.get_json<CatchUp>("/notebooks/{id}/catch-up?device={devices[at]}")
+    var held = copy found.device_key
+    for step in found.steps {
+      ensure(step.under == held, "each step opens with the key before it")
+      held = step.key
+    }
+
+    ensure(held == thinned.plan.notebook_key, "the device reaches the notebook key")
+  }
 
   // On Windows, :term is a kill.
   stopped = exec.stop(server, :term, 10s)
