@@ -30,9 +30,23 @@ pub fn KeyTree.keys(self) -> List<Key> {
 // Runs one batch. A device that's in both `leaving` and `joining` starts afresh, with a new key of
 // its own.
 pub fn KeyTree.after_batch(self, leaving: Set<Device>, joining: [Device]) -> KeyTree {
+  claim result.epoch == @epoch + 1
+
+  // Just the devices that are named leave and join.
+  claim every device: Device {
+    result.includes(device)
+      == ((@includes(device) and not leaving.has(device)) or joining.has(device))
+  }
+
   epoch = @epoch + 1
   var maker = KeyMaker { epoch }, waiting = copy joining
   kept = if @top is some(top) { top.without(leaving, edit waiting, edit maker) } else { none }
   added: Node? = if waiting.is_empty() { none } else { node.build(waiting, edit maker) }
   KeyTree { epoch, top: node.merge_remains(kept, added, edit maker) }
+}
+
+// The terms that claims use.
+
+pub spec fn KeyTree.includes(self, device: Device) -> Bool {
+  @top is some(top) and top.includes(device)
 }

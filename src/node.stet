@@ -43,6 +43,8 @@ pub fn Node.size(self) -> Size {
 }
 
 pub fn Node.has(self, device: Device) -> Bool {
+  claim result == @includes(device)
+
   match self {
     :leaf(leaf) => leaf.device == device
     :branch(branch) => branch.taller.has(device) or branch.shorter.has(device)
@@ -84,7 +86,12 @@ fn new_branch(a: Node, b: Node, edit maker: KeyMaker) -> Node {
 // Makes one balanced tree of two. The devices have no order to keep, so this needs no rotations: a
 // tree that's too short to pair with the other sinks down that one's shorter side until it fits.
 pub fn merge(a: Node, b: Node, edit maker: KeyMaker) -> Node {
+  decreases a.height() + b.height()
+
   claim max(a.height(), b.height()) <= result.height() <= max(a.height(), b.height()) + 1
+  claim every device: Device {
+    result.includes(device) == (a.includes(device) or b.includes(device))
+  }
 
   (high, low) = if a.is_shorter_than(b) { (b, a) } else { (a, b) }
   if high is :branch(top) and top.height > low.height() + 1 {
@@ -98,6 +105,9 @@ pub fn merge(a: Node, b: Node, edit maker: KeyMaker) -> Node {
 // Builds a tree of new devices, as low as it can be.
 pub fn build(devices: [Device], edit maker: KeyMaker) -> Node {
   require not devices.is_empty()
+  decreases devices.size
+
+  claim every device: Device { result.includes(device) == devices.has(device) }
 
   if devices.size == 1 { return new_leaf(devices[0], edit maker) }
   half = devices.size / 2
@@ -107,6 +117,11 @@ pub fn build(devices: [Device], edit maker: KeyMaker) -> Node {
 }
 
 pub fn Node.has_any_of(self, devices: Set<Device>) -> Bool {
+  claim result == (@leaves_in(devices) > 0)
+  claim if not result {
+    every device: Device { not (@includes(device) and devices.has(device)) }
+  }
+
   match self {
     :leaf(leaf) => devices.has(leaf.device)
     :branch(branch) => branch.taller.has_any_of(devices) or branch.shorter.has_any_of(devices)
@@ -131,6 +146,11 @@ pub fn Node.without(
   edit waiting: List<Device>,
   edit maker: KeyMaker,
 ) -> Node? {
+  claim every device: Device {
+    (result?.includes(device) == true or waiting.has(device))
+      == ((@includes(device) and not leaving.has(device)) or (old waiting).has(device))
+  }
+
   if not @has_any_of(leaving) { return self }
 
   match self {
@@ -141,4 +161,47 @@ pub fn Node.without(
       merge_remains(taller, shorter, edit maker)
     }
   }
+}
+
+// The terms that claims use.
+
+pub spec fn Node.includes(self, device: Device) -> Bool {
+  match self {
+    :leaf(leaf) => leaf.device == device
+    :branch(branch) => branch.taller.includes(device) or branch.shorter.includes(device)
+  }
+}
+
+pub spec fn Node.leaves_in(self, devices: Set<Device>) -> Int {
+  claim result >= 0
+
+  match self {
+    :leaf(leaf) => if devices.has(leaf.device) { 1 } else { 0 }
+    :branch(branch) => branch.taller.leaves_in(devices) + branch.shorter.leaves_in(devices)
+  }
+}
+
+// The fewest devices that a balanced tree of this height can have, which is a Fibonacci number.
+spec fn fewest_devices(height: Int) -> Int {
+  claim result >= 1
+
+  if height <= 0 { 1 } else { fewest_devices(height - 1) + fewest_devices(height - 2) }
+}
+
+proof fn has_enough_devices(tree: Node) {
+  claim every height in 0..=tree.height() { tree.size() >= fewest_devices(height) }
+
+  if tree is :branch(branch) {
+    has_enough_devices(branch.taller)
+    has_enough_devices(branch.shorter)
+  }
+}
+
+// A tree of hundreds of devices has at most 13 levels of branches, and one of 5,000 has 17.
+pub proof fn is_low(tree: Node) {
+  claim if tree.size() < 987 { tree.height() <= 13 }
+  claim if tree.size() <= 5_000 { tree.height() <= 17 }
+
+  has_enough_devices(tree)
+  prove fewest_devices(14) == 987 and fewest_devices(18) > 5_000
 }
