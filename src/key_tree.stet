@@ -5,9 +5,15 @@ import ./node { Device, Leaf, Node }
 
 // `top` is none while the notebook has no devices.
 pub type KeyTree { pub readonly epoch: Epoch = 0, pub readonly top: Node? = none }
+  claim if @top is some(top) { top.key().epoch <= @epoch }
+
 pub KeyTree is store.Row
 
-pub fn KeyTree.new() -> KeyTree { KeyTree {} }
+pub fn KeyTree.new() -> KeyTree {
+  claim result.is_sound()
+
+  KeyTree {}
+}
 
 pub fn KeyTree.size(self) -> Size { @top?.size() else 0 }
 
@@ -30,6 +36,7 @@ pub fn KeyTree.keys(self) -> List<Key> {
 // Runs one batch. A device that's in both `leaving` and `joining` starts afresh, with a new key of
 // its own.
 pub fn KeyTree.after_batch(self, leaving: Set<Device>, joining: [Device]) -> KeyTree {
+  claim if @is_sound() { result.is_sound() and result.follows(self, leaving) }
   claim result.epoch == @epoch + 1
 
   // Just the devices that are named leave and join.
@@ -42,11 +49,49 @@ pub fn KeyTree.after_batch(self, leaving: Set<Device>, joining: [Device]) -> Key
   var maker = KeyMaker { epoch }, waiting = copy joining
   kept = if @top is some(top) { top.without(leaving, edit waiting, edit maker) } else { none }
   added: Node? = if waiting.is_empty() { none } else { node.build(waiting, edit maker) }
-  KeyTree { epoch, top: node.merge_remains(kept, added, edit maker) }
+  after = KeyTree { epoch, top: node.merge_remains(kept, added, edit maker) }
+
+  proof node.holds_or_lacks(@top)
+  proof node.holds_or_lacks(after.top)
+  after
 }
 
 // The terms that claims use.
 
 pub spec fn KeyTree.includes(self, device: Device) -> Bool {
   @top is some(top) and top.includes(device)
+}
+
+// Whether this is the notebook key, or a key of the tree.
+pub spec fn KeyTree.uses(self, label: Key) -> Bool {
+  node.copies_of(@top, label) > 0
+    or (@top is not none and label.epoch == @epoch and label.serial == 0)
+}
+
+// A device holds the notebook key, and the keys from its leaf up to the top.
+pub spec fn KeyTree.gives(self, device: Device, label: Key) -> Bool {
+  node.has_node(@top, label, device, true)
+    or (@includes(device) and label.epoch == @epoch and label.serial == 0)
+}
+
+// No label is on two nodes, and no node has a notebook key's label. A new tree is sound and a batch
+// keeps it so, and there's no other way to make one.
+pub spec fn KeyTree.is_sound(self) -> Bool {
+  every label: Key {
+    node.copies_of(@top, label) <= if label.serial == 0 { 0 } else { 1 }
+  }
+}
+
+// What a batch that removes `leaving` may do with the keys from before it.
+pub spec fn KeyTree.follows(self, before: KeyTree, leaving: Set<Device>) -> Bool {
+  @epoch == before.epoch + 1 and every label: Key, device: Device {
+    if @uses(label) and label.epoch <= before.epoch {
+      // No retired key comes back.
+      before.uses(label)
+        // A key that's kept has the same holders, so no new device learns an old key.
+        and @gives(device, label) == before.gives(device, label)
+        // No key is kept if a leaving device held it.
+        and not (leaving.has(device) and before.gives(device, label))
+    }
+  }
 }

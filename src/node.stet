@@ -23,6 +23,8 @@ pub type Branch {
   claim @shorter.height() <= @taller.height() <= @shorter.height() + 1
   claim @height == @taller.height() + 1
   claim @size == @taller.size() + @shorter.size()
+  // A branch is never older than what's below it.
+  claim @taller.key().epoch <= @key.epoch and @shorter.key().epoch <= @key.epoch
 
 pub Branch is store.Row
 
@@ -77,6 +79,7 @@ fn new_leaf(device: Device, edit maker: KeyMaker) -> Node {
 
 fn new_branch(a: Node, b: Node, edit maker: KeyMaker) -> Node {
   require -1 <= a.height() - b.height() <= 1
+  require a.key().epoch <= maker.epoch and b.key().epoch <= maker.epoch
 
   (taller, shorter) = if a.is_shorter_than(b) { (b, a) } else { (a, b) }
   (height, size) = (taller.height() + 1, a.size() + b.size())
@@ -86,8 +89,10 @@ fn new_branch(a: Node, b: Node, edit maker: KeyMaker) -> Node {
 // Makes one balanced tree of two. The devices have no order to keep, so this needs no rotations: a
 // tree that's too short to pair with the other sinks down that one's shorter side until it fits.
 pub fn merge(a: Node, b: Node, edit maker: KeyMaker) -> Node {
+  require a.key().epoch <= maker.epoch and b.key().epoch <= maker.epoch
   decreases a.height() + b.height()
 
+  claim is_made_from(result, a, b, old maker, maker)
   claim max(a.height(), b.height()) <= result.height() <= max(a.height(), b.height()) + 1
   claim every device: Device {
     result.includes(device) == (a.includes(device) or b.includes(device))
@@ -107,6 +112,7 @@ pub fn build(devices: [Device], edit maker: KeyMaker) -> Node {
   require not devices.is_empty()
   decreases devices.size
 
+  claim is_made_from(result, none, none, old maker, maker)
   claim every device: Device { result.includes(device) == devices.has(device) }
 
   if devices.size == 1 { return new_leaf(devices[0], edit maker) }
@@ -130,6 +136,10 @@ pub fn Node.has_any_of(self, devices: Set<Device>) -> Bool {
 
 // Merges what's left of two trees, either of which may be gone.
 pub fn merge_remains(a: Node?, b: Node?, edit maker: KeyMaker) -> Node? {
+  require every side in [a, b] { (side?.key().epoch else 0) <= maker.epoch }
+
+  claim is_made_from(result, a, b, old maker, maker)
+
   first = a else return b
   second = b else return a
   merge(first, second, edit maker)
@@ -146,6 +156,13 @@ pub fn Node.without(
   edit waiting: List<Device>,
   edit maker: KeyMaker,
 ) -> Node? {
+  require @key().epoch <= maker.epoch
+
+  claim is_made_from(result, self, none, old maker, maker)
+  claim every key: Key, device: Device {
+    if key.epoch < maker.epoch and leaving.has(device) { not has_node(result, key, device, true) }
+  }
+
   claim every device: Device {
     (result?.includes(device) == true or waiting.has(device))
       == ((@includes(device) and not leaving.has(device)) or (old waiting).has(device))
@@ -178,6 +195,71 @@ pub spec fn Node.leaves_in(self, devices: Set<Device>) -> Int {
   match self {
     :leaf(leaf) => if devices.has(leaf.device) { 1 } else { 0 }
     :branch(branch) => branch.taller.leaves_in(devices) + branch.shorter.leaves_in(devices)
+  }
+}
+
+// How many nodes have this key.
+pub spec fn Node.copies_of(self, key: Key) -> Int {
+  claim result >= 0
+  claim if key.epoch > @key().epoch { result == 0 }
+
+  here = if @key() == key { 1 } else { 0 }
+  :branch(branch) = self else return here
+  here + branch.taller.copies_of(key) + branch.shorter.copies_of(key)
+}
+
+// Whether a node has this key, and has the device below it (`is_holder`) or doesn't.
+pub spec fn Node.has_node(self, key: Key, device: Device, is_holder: Bool) -> Bool {
+  claim if result { @copies_of(key) > 0 }
+  claim if result and is_holder { @includes(device) }
+
+  if @key() == key and @includes(device) == is_holder { return true }
+  :branch(branch) = self else return false
+  branch.taller.has_node(key, device, is_holder) or branch.shorter.has_node(key, device, is_holder)
+}
+
+pub spec fn copies_of(tree: Node?, key: Key) -> Int { tree?.copies_of(key) else 0 }
+
+pub spec fn has_node(tree: Node?, key: Key, device: Device, is_holder: Bool) -> Bool {
+  tree is some(top) and top.has_node(key, device, is_holder)
+}
+
+// Each node of `tree` either has a key that the maker handed out between `before` and `after`, or
+// is one of `a`'s or `b`'s, with the same devices below it. No key is used twice.
+pub spec fn is_made_from(
+  tree: Node?,
+  a: Node?,
+  b: Node?,
+  before: KeyMaker,
+  after: KeyMaker,
+) -> Bool {
+  after.epoch == before.epoch
+    and after.made >= before.made
+    and (tree is none or (tree is some(top) and top.key().epoch <= after.epoch))
+    and every key: Key {
+      is_new = key.epoch == after.epoch and before.made < key.serial <= after.made
+      copies_of(tree, key) <= copies_of(a, key) + copies_of(b, key) + if is_new { 1 } else { 0 }
+    }
+    and every key: Key, device: Device, is_holder: Bool {
+      if key.epoch < after.epoch and has_node(tree, key, device, is_holder) {
+        has_node(a, key, device, is_holder) or has_node(b, key, device, is_holder)
+      }
+    }
+}
+
+// A device either holds a key of the tree or lacks it, and not both if the key is on one node.
+pub proof fn holds_or_lacks(tree: Node?) {
+  decreases (tree?.height() else 0)
+
+  claim every key: Key, device: Device {
+    (holds, lacks) = (has_node(tree, key, device, true), has_node(tree, key, device, false))
+    copies = copies_of(tree, key)
+    (copies > 0) == (holds or lacks) and (copies > 1 or not (holds and lacks))
+  }
+
+  if tree is some(:branch(branch)) {
+    holds_or_lacks(branch.taller)
+    holds_or_lacks(branch.shorter)
   }
 }
 
