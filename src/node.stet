@@ -189,6 +189,14 @@ pub spec fn Node.includes(self, device: Device) -> Bool {
   }
 }
 
+// Whether this is the device's own key.
+pub spec fn Node.has_leaf(self, device: Device, key: Key) -> Bool {
+  match self {
+    :leaf(leaf) => leaf.device == device and leaf.key == key
+    :branch(branch) => branch.taller.has_leaf(device, key) or branch.shorter.has_leaf(device, key)
+  }
+}
+
 pub spec fn Node.leaves_in(self, devices: Set<Device>) -> Int {
   claim result >= 0
 

@@ -11,21 +11,39 @@ pub data Delivery { key: Key, under: Key }
 
 // The deliveries that take every device from epoch `since` to the current one, from the leaves up.
 pub fn deliveries(tree: KeyTree, since: Epoch) -> List<Delivery> {
+  claim if tree.is_sound() {
+    every step in result { is_safe(step, tree, since) }
+  }
+
+  claim every device: Device {
+    if tree.includes(device) { reaches(result, tree, device, since) }
+  }
+
   top = tree.top else return []
-  deliveries_below(top, since) + notebook_delivery(tree.epoch, top, since)
+  (below, last) = (deliveries_below(top, since), notebook_delivery(tree.epoch, top, since))
+  proof node.holds_or_lacks(top)
+  proof more_steps_do_no_harm(below, last)
+  below + last
 }
 
 fn deliveries_below(top: Node, since: Epoch) -> List<Delivery> {
+  claim every step in result { is_edge(step, top) and step.key.epoch > since }
+  claim every device: Device {
+    if top.includes(device) { leads(result, highest_known(top, device, since), top.key()) }
+  }
+
   :branch(branch) = top else return []
 
   // A branch is never older than what's below it.
   if branch.key.epoch <= since { return [] }
 
-  lower = deliveries_below(branch.taller, since) + deliveries_below(branch.shorter, since)
-  lower + [
-    Delivery { key: branch.key, under: branch.taller.key() },
-    Delivery { key: branch.key, under: branch.shorter.key() },
-  ]
+  (first, second) =
+    (deliveries_below(branch.taller, since), deliveries_below(branch.shorter, since))
+  proof more_steps_do_no_harm(first, second)
+  var steps = first + second
+  steps.push(Delivery { key: branch.key, under: branch.taller.key() })
+  steps.push(Delivery { key: branch.key, under: branch.shorter.key() })
+  steps
 }
 
 fn notebook_delivery(epoch: Epoch, top: Node, since: Epoch) -> List<Delivery> {
@@ -38,13 +56,38 @@ pub data CatchUp { device_key: Key, steps: List<Delivery> }
 // Just the deliveries that one device needs, if it has its keys from epoch `since`. They climb from
 // its leaf, so there's at most one for each level. Returns none if it isn't in the tree.
 pub fn catch_up(tree: KeyTree, device: Device, since: Epoch) -> CatchUp? {
+  claim (result is not none) == tree.includes(device)
+  claim if result is some(found) {
+    reaches(found.steps, tree, device, since)
+      and tree.top is some(top)
+      and top.has_leaf(device, found.device_key)
+      and found.steps.size <= top.height() + 1
+  }
+
+  claim if result is some(found) and tree.is_sound() {
+    every step in found.steps {
+      is_safe(step, tree, since) and tree.gives(device, step.under)
+    }
+  }
+
   top = try tree.top
+  proof node.holds_or_lacks(top)
   var found = try climb(top, device, since)
   found.steps += notebook_delivery(tree.epoch, top, since)
   found
 }
 
 fn climb(top: Node, device: Device, since: Epoch) -> CatchUp? {
+  claim (result is not none) == top.includes(device)
+  claim if result is some(found) {
+    leads(found.steps, highest_known(top, device, since), top.key())
+      and top.has_leaf(device, found.device_key)
+      and found.steps.size <= top.height()
+      and every step in found.steps {
+        is_edge(step, top) and step.key.epoch > since and top.has_node(step.under, device, true)
+      }
+  }
+
   match top {
     :leaf(leaf) => if leaf.device == device {
       CatchUp { device_key: leaf.key, steps: [] }
@@ -67,4 +110,61 @@ fn climb(top: Node, device: Device, since: Epoch) -> CatchUp? {
 pub fn retired(before: KeyTree, after: KeyTree) -> List<Key> {
   kept = Set.of(after.keys())
   before.keys().filter(each => not kept.has(each))
+}
+
+// The terms that claims use.
+
+// The step delivers a newer key than `since`, uses only current keys, and can only be opened by
+// devices that are meant to hold its key.
+pub spec fn is_safe(step: Delivery, tree: KeyTree, since: Epoch) -> Bool {
+  step.key.epoch > since
+    and tree.uses(step.key)
+    and tree.uses(step.under)
+    and every device: Device {
+      if tree.gives(device, step.under) { tree.gives(device, step.key) }
+    }
+}
+
+// Whether someone who has `from`, and goes through the steps once in order, ends up with `to`.
+pub spec fn leads(steps: [Delivery], from: Key, to: Key) -> Bool {
+  last = steps.last() else return from == to
+  earlier = steps[..steps.size - 1]
+  leads(earlier, from, to) or (last.key == to and leads(earlier, from, last.under))
+}
+
+// Whether the steps take the device to the current notebook key, from a key that it already has.
+pub spec fn reaches(steps: [Delivery], tree: KeyTree, device: Device, since: Epoch) -> Bool {
+  top = tree.top else return false
+  since >= tree.epoch
+    or leads(steps, highest_known(top, device, since), key.notebook_key(tree.epoch))
+}
+
+// Where a device starts: at a key of its own that it had by epoch `since`, or else at its leaf.
+pub spec fn highest_known(top: Node, device: Device, since: Epoch) -> Key {
+  claim if top.includes(device) {
+    top.has_node(result, device, true) and (result.epoch <= since or top.has_leaf(device, result))
+  }
+
+  :branch(branch) = top else return top.key()
+  if branch.key.epoch <= since { return branch.key }
+  highest_known(
+    if branch.taller.includes(device) { branch.taller } else { branch.shorter },
+    device,
+    since,
+  )
+}
+
+// Both keys are in the tree, and each device either lacks `under` or holds `key`.
+spec fn is_edge(step: Delivery, top: Node) -> Bool {
+  top.copies_of(step.key) > 0 and top.copies_of(step.under) > 0 and every device: Device {
+    top.has_node(step.under, device, false) or top.has_node(step.key, device, true)
+  }
+}
+
+proof fn more_steps_do_no_harm(first: [Delivery], second: [Delivery]) {
+  claim every from: Key, to: Key {
+    if from == to or leads(first, from, to) or leads(second, from, to) {
+      leads(first + second, from, to)
+    }
+  }
 }
