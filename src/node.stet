@@ -62,6 +62,8 @@ pub fn Node.leaves(self) -> List<Leaf> {
 
 // Every key at or below this node.
 pub fn Node.keys(self) -> List<Key> {
+  claim every key: Key { result.has(key) == (@copies_of(key) > 0) }
+
   match self {
     :leaf(leaf) => [leaf.key]
     :branch(branch) => branch.taller.keys() + branch.shorter.keys() + [branch.key]

@@ -108,6 +108,10 @@ fn climb(top: Node, device: Device, since: Epoch) -> CatchUp? {
 
 // The keys that were in use before a batch, and aren't after it.
 pub fn retired(before: KeyTree, after: KeyTree) -> List<Key> {
+  claim every label: Key {
+    result.has(label) == (before.uses(label) and not after.uses(label))
+  }
+
   kept = Set.of(after.keys())
   before.keys().filter(each => not kept.has(each))
 }
