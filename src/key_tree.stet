@@ -45,6 +45,15 @@ pub fn KeyTree.after_batch(self, leaving: Set<Device>, joining: [Device]) -> Key
       == ((@includes(device) and not leaving.has(device)) or joining.has(device))
   }
 
+  // Removing one device makes fewer new branches than the tree had levels. With the notebook key,
+  // that's at most one new key for each level.
+  claim if @top is some(was)
+      and was.leaves_in(leaving) == 1
+      and joining.is_empty()
+      and result.top is some(top) {
+    top.branches_after(@epoch) < was.height()
+  }
+
   epoch = @epoch + 1
   var maker = KeyMaker { epoch }, waiting = copy joining
   kept = if @top is some(top) { top.without(leaving, edit waiting, edit maker) } else { none }

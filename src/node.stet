@@ -96,6 +96,11 @@ pub fn merge(a: Node, b: Node, edit maker: KeyMaker) -> Node {
 
   claim is_made_from(result, a, b, old maker, maker)
   claim max(a.height(), b.height()) <= result.height() <= max(a.height(), b.height()) + 1
+  claim if -1 <= a.height() - b.height() <= 1 { result.height() == max(a.height(), b.height()) + 1 }
+  claim result.branches_after(maker.epoch - 1)
+    <= a.branches_after(maker.epoch - 1)
+      + b.branches_after(maker.epoch - 1)
+      + max(1, max(a.height() - b.height(), b.height() - a.height()))
   claim every device: Device {
     result.includes(device) == (a.includes(device) or b.includes(device))
   }
@@ -170,6 +175,16 @@ pub fn Node.without(
       == ((@includes(device) and not leaving.has(device)) or (old waiting).has(device))
   }
 
+  claim waiting.size <= (old waiting).size
+  claim if @leaves_in(leaving) == 0 { result == self }
+  claim if @leaves_in(leaving) == 1 and (old waiting).is_empty() and @key().epoch < maker.epoch {
+    match result {
+      none => @height() == 0
+      some(rest) => @height() - 1 <= rest.height() <= @height()
+        and rest.branches_after(maker.epoch - 1) < @height()
+    }
+  }
+
   if not @has_any_of(leaving) { return self }
 
   match self {
@@ -206,6 +221,15 @@ pub spec fn Node.leaves_in(self, devices: Set<Device>) -> Int {
     :leaf(leaf) => if devices.has(leaf.device) { 1 } else { 0 }
     :branch(branch) => branch.taller.leaves_in(devices) + branch.shorter.leaves_in(devices)
   }
+}
+
+// How many branches have a key that's newer than epoch `since`.
+pub spec fn Node.branches_after(self, since: Int) -> Int {
+  claim result >= 0
+
+  :branch(branch) = self else return 0
+  if branch.key.epoch <= since { return 0 }
+  1 + branch.taller.branches_after(since) + branch.shorter.branches_after(since)
 }
 
 // How many nodes have this key.

@@ -19,6 +19,12 @@ pub fn deliveries(tree: KeyTree, since: Epoch) -> List<Delivery> {
     if tree.includes(device) { reaches(result, tree, device, since) }
   }
 
+  // Each new branch's key goes out once under each of its sides, and the notebook key goes out
+  // once.
+  claim if tree.top is some(top) and since < tree.epoch {
+    result.size == 2 * top.branches_after(since) + 1
+  }
+
   top = tree.top else return []
   (below, last) = (deliveries_below(top, since), notebook_delivery(tree.epoch, top, since))
   proof node.holds_or_lacks(top)
@@ -27,6 +33,7 @@ pub fn deliveries(tree: KeyTree, since: Epoch) -> List<Delivery> {
 }
 
 fn deliveries_below(top: Node, since: Epoch) -> List<Delivery> {
+  claim result.size == 2 * top.branches_after(since)
   claim every step in result { is_edge(step, top) and step.key.epoch > since }
   claim every device: Device {
     if top.includes(device) { leads(result, highest_known(top, device, since), top.key()) }
