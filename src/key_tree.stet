@@ -19,7 +19,11 @@ pub fn KeyTree.size(self) -> Size { @top?.size() else 0 }
 
 pub fn KeyTree.leaves(self) -> List<Leaf> { @top?.leaves() else [] }
 
-pub fn KeyTree.devices(self) -> List<Device> { @leaves().map(leaf => leaf.device) }
+pub fn KeyTree.devices(self) -> List<Device> {
+  claim every device: Device { result.has(device) == @includes(device) }
+
+  @leaves().map(leaf => leaf.device)
+}
 
 // The key that locks the notes. It's kept above the tree, because a removal can leave an old key at
 // the top, and the notebook's has to be new in every epoch.

@@ -54,6 +54,10 @@ pub fn Node.has(self, device: Device) -> Bool {
 }
 
 pub fn Node.leaves(self) -> List<Leaf> {
+  claim every device: Device {
+    result.any(leaf => leaf.device == device) == @includes(device)
+  }
+
   match self {
     :leaf(leaf) => [leaf]
     :branch(branch) => branch.taller.leaves() + branch.shorter.leaves()

@@ -25,6 +25,16 @@ pub type Refusal = not_a_member(Size) | already_a_member(Size) | too_many_device
 // Returns the notebook with these changes queued, the removals first. Removing a device that's
 // only queued to join cancels its join.
 pub fn Notebook.with_queued(self, removals: [Device], joins: [Device]) -> Notebook {
+  // No queued removal is ever dropped, even if the device joins again.
+  claim if succeeds {
+    result.tree == @tree and every device: Device {
+      result.leaving.has(device)
+          == (@leaving.has(device) or (removals.has(device) and @tree.includes(device)))
+        and result.joining.has(device)
+          == (joins.has(device) or (@joining.has(device) and not removals.has(device)))
+    }
+  }
+
   members = Set.of(@tree.devices())
   var leaving = copy @leaving, joining = copy @joining
 
@@ -50,5 +60,14 @@ pub fn Notebook.has_queued_changes(self) -> Bool {
 
 // Runs everything that's queued as one batch.
 pub fn Notebook.after_batch(self) -> Notebook {
+  claim if @tree.is_sound() {
+    result.tree.is_sound() and result.tree.follows(@tree, @leaving)
+  }
+
+  claim every device: Device {
+    result.tree.includes(device)
+      == (@joining.has(device) or (@tree.includes(device) and not @leaving.has(device)))
+  }
+
   Notebook { name: @name, tree: @tree.after_batch(@leaving, @joining.keys()) }
 }
