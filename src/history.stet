@@ -63,6 +63,5 @@ pub proof fn holders_never_change(
 
   if then < now {
     holders_never_change(trees, leaving, device, label, then, now - 1)
-    prove trees[now].follows(trees[now - 1], leaving[now - 1])
   }
 }

@@ -26,10 +26,8 @@ pub fn deliveries(tree: KeyTree, since: Epoch) -> List<Delivery> {
   }
 
   top = tree.top else return []
-  (below, last) = (deliveries_below(top, since), notebook_delivery(tree.epoch, top, since))
   proof node.holds_or_lacks(top)
-  proof more_steps_do_no_harm(below, last)
-  below + last
+  deliveries_below(top, since) + notebook_delivery(tree.epoch, top, since)
 }
 
 fn deliveries_below(top: Node, since: Epoch) -> List<Delivery> {
