@@ -5,7 +5,7 @@ import ./node { Device }
 import ./plan
 
 // `trees` are a notebook's trees in successive epochs, and `leaving[i]` left just after `trees[i]`.
-// `KeyTree.after_batch` claims just this of each step.
+// `Notebook.after_batch` claims just this of each step.
 pub spec fn is_history(trees: [KeyTree], leaving: [Set<Device>]) -> Bool {
   trees.size == leaving.size + 1
     and (every tree in trees { tree.is_sound() })

@@ -40,7 +40,8 @@ pub fn KeyTree.keys(self) -> List<Key> {
 // Runs one batch. A device that's in both `leaving` and `joining` starts afresh, with a new key of
 // its own.
 pub fn KeyTree.after_batch(self, leaving: Set<Device>, joining: [Device]) -> KeyTree {
-  claim if @is_sound() { result.is_sound() and result.follows(self, leaving) }
+  claim if @is_sound() { result.follows(self, leaving) }
+  claim if @is_sound() and @can_admit(leaving, joining) { result.is_sound() }
   claim result.epoch == @epoch + 1
 
   // Just the devices that are named leave and join.
@@ -87,11 +88,17 @@ pub spec fn KeyTree.gives(self, device: Device, label: Key) -> Bool {
     or (@includes(device) and label.epoch == @epoch and label.serial == 0)
 }
 
-// No label is on two nodes, and no node has a notebook key's label. A new tree is sound and a batch
-// keeps it so, and there's no other way to make one.
+// No device is on two leaves, no label is on two nodes, and no node has a notebook key's label.
 pub spec fn KeyTree.is_sound(self) -> Bool {
-  every label: Key {
+  (every device: Device { node.leaves_of(@top, device) <= 1 }) and every label: Key {
     node.copies_of(@top, label) <= if label.serial == 0 { 0 } else { 1 }
+  }
+}
+
+// No device joins twice, or joins while it's staying.
+pub spec fn KeyTree.can_admit(self, leaving: Set<Device>, joining: [Device]) -> Bool {
+  every device: Device {
+    joining.count_of(device) <= if @includes(device) and not leaving.has(device) { 0 } else { 1 }
   }
 }
 

@@ -106,7 +106,7 @@ pub fn merge(a: Node, b: Node, edit maker: KeyMaker) -> Node {
       + b.branches_after(maker.epoch - 1)
       + max(1, max(a.height() - b.height(), b.height() - a.height()))
   claim every device: Device {
-    result.includes(device) == (a.includes(device) or b.includes(device))
+    result.leaves_of(device) == a.leaves_of(device) + b.leaves_of(device)
   }
 
   (high, low) = if a.is_shorter_than(b) { (b, a) } else { (a, b) }
@@ -124,7 +124,7 @@ pub fn build(devices: [Device], edit maker: KeyMaker) -> Node {
   decreases devices.size
 
   claim is_made_from(result, none, none, old maker, maker)
-  claim every device: Device { result.includes(device) == devices.has(device) }
+  claim every device: Device { result.leaves_of(device) == devices.count_of(device) }
 
   if devices.size == 1 { return new_leaf(devices[0], edit maker) }
   half = devices.size / 2
@@ -175,8 +175,8 @@ pub fn Node.without(
   }
 
   claim every device: Device {
-    (result?.includes(device) == true or waiting.has(device))
-      == ((@includes(device) and not leaving.has(device)) or (old waiting).has(device))
+    staying = if leaving.has(device) { 0 } else { @leaves_of(device) }
+    leaves_of(result, device) + waiting.count_of(device) == staying + (old waiting).count_of(device)
   }
 
   claim waiting.size <= (old waiting).size
@@ -218,6 +218,15 @@ pub spec fn Node.has_leaf(self, device: Device, key: Key) -> Bool {
   }
 }
 
+pub spec fn Node.leaves_of(self, device: Device) -> Int {
+  claim result >= 0 and (result > 0) == @includes(device)
+
+  match self {
+    :leaf(leaf) => if leaf.device == device { 1 } else { 0 }
+    :branch(branch) => branch.taller.leaves_of(device) + branch.shorter.leaves_of(device)
+  }
+}
+
 pub spec fn Node.leaves_in(self, devices: Set<Device>) -> Int {
   claim result >= 0
 
@@ -255,6 +264,8 @@ pub spec fn Node.has_node(self, key: Key, device: Device, is_holder: Bool) -> Bo
   :branch(branch) = self else return false
   branch.taller.has_node(key, device, is_holder) or branch.shorter.has_node(key, device, is_holder)
 }
+
+pub spec fn leaves_of(tree: Node?, device: Device) -> Int { tree?.leaves_of(device) else 0 }
 
 pub spec fn copies_of(tree: Node?, key: Key) -> Int { tree?.copies_of(key) else 0 }
 

@@ -7,7 +7,6 @@ pub const max_devices = 5_000
 
 pub type Name = Text where 1 <= it.size <= 200
 
-// `leaving` has only devices of the tree. One of those is in `joining` only if it's also leaving.
 pub type Notebook {
   pub readonly name: Name,
   pub readonly tree: KeyTree = KeyTree(),
@@ -17,7 +16,11 @@ pub type Notebook {
 
 pub Notebook is store.Row
 
-pub fn Notebook.new(name: Name) -> Notebook { Notebook { name } }
+pub fn Notebook.new(name: Name) -> Notebook {
+  claim result.is_sound()
+
+  Notebook { name }
+}
 
 // A number is a position in the list of removals, or of joins.
 pub type Refusal = not_a_member(Size) | already_a_member(Size) | too_many_devices
@@ -25,6 +28,8 @@ pub type Refusal = not_a_member(Size) | already_a_member(Size) | too_many_device
 // Returns the notebook with these changes queued, the removals first. Removing a device that's
 // only queued to join cancels its join.
 pub fn Notebook.with_queued(self, removals: [Device], joins: [Device]) -> Notebook {
+  claim if succeeds and @is_sound() { result.is_sound() }
+
   // No queued removal is ever dropped, even if the device joins again.
   claim if succeeds {
     result.tree == @tree and every device: Device {
@@ -60,9 +65,7 @@ pub fn Notebook.has_queued_changes(self) -> Bool {
 
 // Runs everything that's queued as one batch.
 pub fn Notebook.after_batch(self) -> Notebook {
-  claim if @tree.is_sound() {
-    result.tree.is_sound() and result.tree.follows(@tree, @leaving)
-  }
+  claim if @is_sound() { result.is_sound() and result.tree.follows(@tree, @leaving) }
 
   claim every device: Device {
     result.tree.includes(device)
@@ -70,4 +73,12 @@ pub fn Notebook.after_batch(self) -> Notebook {
   }
 
   Notebook { name: @name, tree: @tree.after_batch(@leaving, @joining.keys()) }
+}
+
+// The tree is sound, only its devices are leaving, and none that's staying is queued to join. Each
+// of the three functions that make a Notebook claims this, so it's true of every one.
+pub spec fn Notebook.is_sound(self) -> Bool {
+  @tree.is_sound()
+    and (every device in @leaving { @tree.includes(device) })
+    and every device in @joining { @leaving.has(device) or not @tree.includes(device) }
 }

@@ -15,8 +15,8 @@ pub fn deliveries(tree: KeyTree, since: Epoch) -> List<Delivery> {
     every step in result { is_safe(step, tree, since) }
   }
 
-  claim every device: Device {
-    if tree.includes(device) { reaches(result, tree, device, since) }
+  claim if tree.is_sound() {
+    every device: Device { reaches(result, tree, device, since) }
   }
 
   // Each new branch's key goes out once under each of its sides, and the notebook key goes out
@@ -34,7 +34,7 @@ fn deliveries_below(top: Node, since: Epoch) -> List<Delivery> {
   claim result.size == 2 * top.branches_after(since)
   claim every step in result { is_edge(step, top) and step.key.epoch > since }
   claim every device: Device {
-    if top.includes(device) { leads(result, highest_known(top, device, since), top.key()) }
+    if top.leaves_of(device) == 1 { climbs(result, top, device, since) }
   }
 
   :branch(branch) = top else return []
@@ -63,14 +63,13 @@ pub data CatchUp { device_key: Key, steps: List<Delivery> }
 pub fn catch_up(tree: KeyTree, device: Device, since: Epoch) -> CatchUp? {
   claim (result is not none) == tree.includes(device)
   claim if result is some(found) {
-    reaches(found.steps, tree, device, since)
-      and tree.top is some(top)
+    tree.top is some(top)
       and top.has_leaf(device, found.device_key)
       and found.steps.size <= top.height() + 1
   }
 
   claim if result is some(found) and tree.is_sound() {
-    every step in found.steps {
+    reaches(found.steps, tree, device, since) and every step in found.steps {
       is_safe(step, tree, since) and tree.gives(device, step.under)
     }
   }
@@ -85,7 +84,7 @@ pub fn catch_up(tree: KeyTree, device: Device, since: Epoch) -> CatchUp? {
 fn climb(top: Node, device: Device, since: Epoch) -> CatchUp? {
   claim (result is not none) == top.includes(device)
   claim if result is some(found) {
-    leads(found.steps, highest_known(top, device, since), top.key())
+    (top.leaves_of(device) > 1 or climbs(found.steps, top, device, since))
       and top.has_leaf(device, found.device_key)
       and found.steps.size <= top.height()
       and every step in found.steps {
@@ -141,11 +140,23 @@ pub spec fn leads(steps: [Delivery], from: Key, to: Key) -> Bool {
   leads(earlier, from, to) or (last.key == to and leads(earlier, from, last.under))
 }
 
-// Whether the steps take the device to the current notebook key, from a key that it already has.
+// Whether the steps take the device from a key that it already has to each of its keys that's newer
+// than `since`. That includes the notebook key, and those that it will need for the next batch.
 pub spec fn reaches(steps: [Delivery], tree: KeyTree, device: Device, since: Epoch) -> Bool {
-  top = tree.top else return false
-  since >= tree.epoch
-    or leads(steps, highest_known(top, device, since), key.notebook_key(tree.epoch))
+  top = tree.top else return true
+  every label: Key {
+    if tree.gives(device, label) and label.epoch > since {
+      leads(steps, highest_known(top, device, since), label)
+    }
+  }
+}
+
+// The same for a part of the tree.
+spec fn climbs(steps: [Delivery], top: Node, device: Device, since: Epoch) -> Bool {
+  start = highest_known(top, device, since)
+  leads(steps, start, top.key()) and every label: Key {
+    if top.has_node(label, device, true) and label.epoch > since { leads(steps, start, label) }
+  }
 }
 
 // Where a device starts: at a key of its own that it had by epoch `since`, or else at its leaf.
