@@ -147,7 +147,8 @@ pub fn Node.has_any_of(self, devices: Set<Device>) -> Bool {
 
 // Merges what's left of two trees, either of which may be gone.
 pub fn merge_remains(a: Node?, b: Node?, edit maker: KeyMaker) -> Node? {
-  require every side in [a, b] { (side?.key().epoch else 0) <= maker.epoch }
+  require if a is some(top) { top.key().epoch <= maker.epoch }
+  require if b is some(top) { top.key().epoch <= maker.epoch }
 
   claim is_made_from(result, a, b, old maker, maker)
 
