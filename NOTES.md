@@ -14,3 +14,17 @@
 5. The tree stays balanced, so removing one device calls for only a few new keys.
 6. A join or a removal that was acknowledged is never lost, and never done twice.
 7. Nobody sees or changes another account's notebooks.
+
+## Other rules that a user would notice
+- Within one request, removals are queued before joins. A device that's in both lists, or that joins while it's queued to leave, loses all of its keys and gets a new one of its own.
+- A queued removal can't be taken back, and asking for it again changes nothing. Removing a device that's only queued to join cancels the join.
+- A request gets 409, and queues nothing, if it removes a stranger (`not_a_member`), joins a device that's staying or already queued (`already_a_member`), or would overfill the notebook (`too_many_devices`).
+- Device names are compared byte for byte, and a removed device's name may be used again.
+- A batch with an empty queue gets 409 `nothing_queued`. Every other batch replaces the notebook key.
+- The last device may be removed. The notebook key is then null until another joins.
+- Rebalancing may also retire keys that no removed device knew.
+- Catch-up gives 409 `leaving` once a device's removal is queued, and 404 `not_a_member` before its join has run or after its removal has.
+- A `since` that's later than the notebook's epoch gets 409 `future_epoch`.
+- A label means something only within its notebook, and the numbers in labels have gaps. Restoring a backup rewinds the epochs, so later labels are given out again: after a restore, move the devices to a new notebook.
+- Past batches aren't kept. A repeat under an idempotency key gets the first reply for a day, even if later batches have retired its keys, so the app should skip a plan that's older than one it has carried out. If that reply was over about 1 MB, the repeat gets 409 `already_done`, and `plan?since=` has the plan.
+- When the server is short of room, it still tries to save a request that only queues removals, and a batch that has one.
