@@ -43,6 +43,7 @@ pub fn KeyTree.after_batch(self, leaving: Set<Device>, joining: [Device]) -> Key
   claim if @is_sound() { result.follows(self, leaving) }
   claim if @is_sound() and @can_admit(leaving, joining) { result.is_sound() }
   claim result.epoch == @epoch + 1
+  claim result.size() == @size() - (@top?.leaves_in(leaving) else 0) + joining.size
 
   // Just the devices that are named leave and join.
   claim every device: Device {

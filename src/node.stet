@@ -99,6 +99,7 @@ pub fn merge(a: Node, b: Node, edit maker: KeyMaker) -> Node {
   decreases a.height() + b.height()
 
   claim is_made_from(result, a, b, old maker, maker)
+  claim result.size() == a.size() + b.size()
   claim max(a.height(), b.height()) <= result.height() <= max(a.height(), b.height()) + 1
   claim if -1 <= a.height() - b.height() <= 1 { result.height() == max(a.height(), b.height()) + 1 }
   claim result.branches_after(maker.epoch - 1)
@@ -124,6 +125,7 @@ pub fn build(devices: [Device], edit maker: KeyMaker) -> Node {
   decreases devices.size
 
   claim is_made_from(result, none, none, old maker, maker)
+  claim result.size() == devices.size
   claim every device: Device { result.leaves_of(device) == devices.count_of(device) }
 
   if devices.size == 1 { return new_leaf(devices[0], edit maker) }
@@ -180,7 +182,8 @@ pub fn Node.without(
     leaves_of(result, device) + waiting.count_of(device) == staying + (old waiting).count_of(device)
   }
 
-  claim waiting.size <= (old waiting).size
+  claim waiting.size == max(0, (old waiting).size - @leaves_in(leaving))
+  claim (result?.size() else 0) + waiting.size == @size() - @leaves_in(leaving) + (old waiting).size
   claim if @leaves_in(leaving) == 0 { result == self }
   claim if @leaves_in(leaving) == 1 and (old waiting).is_empty() and @key().epoch < maker.epoch {
     match result {
@@ -310,6 +313,16 @@ pub proof fn holds_or_lacks(tree: Node?) {
   if tree is some(:branch(branch)) {
     holds_or_lacks(branch.taller)
     holds_or_lacks(branch.shorter)
+  }
+}
+
+// The leaves of a set of devices can be counted one device at a time.
+pub proof fn leaves_add_up(tree: Node, devices: Set<Device>) {
+  claim tree.leaves_in(devices) == devices.keys().sum(device => tree.leaves_of(device))
+
+  if tree is :branch(branch) {
+    leaves_add_up(branch.taller, devices)
+    leaves_add_up(branch.shorter, devices)
   }
 }
 

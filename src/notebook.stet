@@ -40,22 +40,37 @@ pub fn Notebook.with_queued(self, removals: [Device], joins: [Device]) -> Notebo
     }
   }
 
+  // Nothing stands in the way of removing a notebook's devices, even if it's full.
+  claim if @is_sound() and joins.is_empty() and removals.all(device => @knows(device)) { succeeds }
+
+  // New devices can join while there's room for them.
+  claim if removals.all(device => @knows(device))
+      and joins.all(device => not @knows(device))
+      and joins.all_distinct(device => device)
+      and @size_after_batch() + joins.size <= 5_000 {
+    succeeds
+  }
+
   members = Set.of(@tree.devices())
   var leaving = copy @leaving, joining = copy @joining
 
   for at, device in removals {
+    invariant leaving.size >= @leaving.size and joining.size <= @joining.size
+
     if not members.has(device) and not @joining.has(device) { fail Refusal.not_a_member(at) }
     if members.has(device) { leaving.add(device) }
     _ = joining.swap_remove(device)
   }
 
   for at, device in joins {
+    invariant joining.size <= @joining.size + at
+
     is_staying = members.has(device) and not leaving.has(device)
     if is_staying or joining.has(device) { fail Refusal.already_a_member(at) }
     joining.add(device)
   }
 
-  if members.size - leaving.size + joining.size > max_devices { fail Refusal.too_many_devices }
+  if @tree.size() - leaving.size + joining.size > max_devices { fail Refusal.too_many_devices }
   Notebook { ..self, leaving, joining }
 }
 
@@ -66,19 +81,40 @@ pub fn Notebook.has_queued_changes(self) -> Bool {
 // Runs everything that's queued as one batch.
 pub fn Notebook.after_batch(self) -> Notebook {
   claim if @is_sound() { result.is_sound() and result.tree.follows(@tree, @leaving) }
+  claim result.leaving.is_empty() and result.joining.is_empty()
 
   claim every device: Device {
     result.tree.includes(device)
       == (@joining.has(device) or (@tree.includes(device) and not @leaving.has(device)))
   }
 
+  proof if @tree.top is some(top) { node.leaves_add_up(top, @leaving) }
   Notebook { name: @name, tree: @tree.after_batch(@leaving, @joining.keys()) }
 }
 
-// The tree is sound, only its devices are leaving, and none that's staying is queued to join. Each
-// of the three functions that make a Notebook claims this, so it's true of every one.
+// The terms that claims use.
+
+pub spec fn Notebook.knows(self, device: Device) -> Bool {
+  @tree.includes(device) or @joining.has(device)
+}
+
+pub spec fn Notebook.size_after_batch(self) -> Int { @tree.size() - @leaving.size + @joining.size }
+
+// The tree is sound, only its devices are leaving, and none that's staying is queued to join. It
+// has at most 5,000 devices, both now and once the queue has run.
 pub spec fn Notebook.is_sound(self) -> Bool {
   @tree.is_sound()
+    and @tree.size() <= 5_000
+    and @size_after_batch() <= 5_000
     and (every device in @leaving { @tree.includes(device) })
     and every device in @joining { @leaving.has(device) or not @tree.includes(device) }
+}
+
+// So no catch-up has more than 18 steps.
+pub proof fn has_few_levels(notebook: Notebook) {
+  require notebook.is_sound()
+
+  claim (notebook.tree.top?.height() else 0) <= 17
+
+  if notebook.tree.top is some(top) { node.is_low(top) }
 }
