@@ -42,6 +42,7 @@ pub fn KeyTree.keys(self) -> List<Key> {
 pub fn KeyTree.after_batch(self, leaving: Set<Device>, joining: [Device]) -> KeyTree {
   claim if @is_sound() { result.follows(self, leaving) }
   claim if @is_sound() and @can_admit(leaving, joining) { result.is_sound() }
+  claim result.keeps_own_keys(self, leaving)
   claim result.epoch == @epoch + 1
   claim result.size() == @size() - (@top?.leaves_in(leaving) else 0) + joining.size
 
@@ -89,6 +90,11 @@ pub spec fn KeyTree.gives(self, device: Device, label: Key) -> Bool {
     or (@includes(device) and label.epoch == @epoch and label.serial == 0)
 }
 
+// Whether this is the device's own key, which the app agreed on with it when it joined.
+pub spec fn KeyTree.is_own_key(self, device: Device, label: Key) -> Bool {
+  node.has_leaf(@top, device, label)
+}
+
 // No device is on two leaves, no label is on two nodes, and no node has a notebook key's label.
 pub spec fn KeyTree.is_sound(self) -> Bool {
   (every device: Device { node.leaves_of(@top, device) <= 1 }) and every label: Key {
@@ -114,5 +120,13 @@ pub spec fn KeyTree.follows(self, before: KeyTree, leaving: Set<Device>) -> Bool
         // No key is kept if a leaving device held it.
         and not (leaving.has(device) and before.gives(device, label))
     }
+  }
+}
+
+// Every device that stays has the same own key as before. It couldn't be sent another while it's
+// offline, and every catch-up can start from this one.
+pub spec fn KeyTree.keeps_own_keys(self, before: KeyTree, leaving: Set<Device>) -> Bool {
+  every device: Device, label: Key {
+    if before.is_own_key(device, label) and not leaving.has(device) { @is_own_key(device, label) }
   }
 }

@@ -100,6 +100,10 @@ pub fn merge(a: Node, b: Node, edit maker: KeyMaker) -> Node {
 
   claim is_made_from(result, a, b, old maker, maker)
   claim result.size() == a.size() + b.size()
+  claim every device: Device, key: Key {
+    if a.has_leaf(device, key) or b.has_leaf(device, key) { result.has_leaf(device, key) }
+  }
+
   claim max(a.height(), b.height()) <= result.height() <= max(a.height(), b.height()) + 1
   claim if -1 <= a.height() - b.height() <= 1 { result.height() == max(a.height(), b.height()) + 1 }
   claim result.branches_after(maker.epoch - 1)
@@ -182,6 +186,10 @@ pub fn Node.without(
     leaves_of(result, device) + waiting.count_of(device) == staying + (old waiting).count_of(device)
   }
 
+  claim every device: Device, key: Key {
+    if @has_leaf(device, key) and not leaving.has(device) { has_leaf(result, device, key) }
+  }
+
   claim waiting.size == max(0, (old waiting).size - @leaves_in(leaving))
   claim (result?.size() else 0) + waiting.size == @size() - @leaves_in(leaving) + (old waiting).size
   claim if @leaves_in(leaving) == 0 { result == self }
@@ -216,6 +224,8 @@ pub spec fn Node.includes(self, device: Device) -> Bool {
 
 // Whether this is the device's own key.
 pub spec fn Node.has_leaf(self, device: Device, key: Key) -> Bool {
+  claim if result { @has_node(key, device, true) }
+
   match self {
     :leaf(leaf) => leaf.device == device and leaf.key == key
     :branch(branch) => branch.taller.has_leaf(device, key) or branch.shorter.has_leaf(device, key)
@@ -270,6 +280,10 @@ pub spec fn Node.has_node(self, key: Key, device: Device, is_holder: Bool) -> Bo
 }
 
 pub spec fn leaves_of(tree: Node?, device: Device) -> Int { tree?.leaves_of(device) else 0 }
+
+pub spec fn has_leaf(tree: Node?, device: Device, key: Key) -> Bool {
+  tree is some(top) and top.has_leaf(device, key)
+}
 
 pub spec fn copies_of(tree: Node?, key: Key) -> Int { tree?.copies_of(key) else 0 }
 

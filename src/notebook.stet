@@ -81,6 +81,7 @@ pub fn Notebook.has_queued_changes(self) -> Bool {
 // Runs everything that's queued as one batch.
 pub fn Notebook.after_batch(self) -> Notebook {
   claim if @is_sound() { result.is_sound() and result.tree.follows(@tree, @leaving) }
+  claim result.tree.keeps_own_keys(@tree, @leaving)
   claim result.leaving.is_empty() and result.joining.is_empty()
 
   claim every device: Device {
