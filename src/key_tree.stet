@@ -61,6 +61,8 @@ pub fn KeyTree.after_batch(self, leaving: Set<Device>, joining: [Device]) -> Key
     top.branches_after(@epoch) < was.height()
   }
 
+  claim result.makes_few_keys(self, leaving, joining.size)
+
   epoch = @epoch + 1
   var maker = KeyMaker { epoch }, waiting = copy joining
   kept = if @top is some(top) { top.without(leaving, edit waiting, edit maker) } else { none }
@@ -129,4 +131,25 @@ pub spec fn KeyTree.keeps_own_keys(self, before: KeyTree, leaving: Set<Device>) 
   every device: Device, label: Key {
     if before.is_own_key(device, label) and not leaving.has(device) { @is_own_key(device, label) }
   }
+}
+
+// A batch makes no more new branches than its changes call for.
+pub spec fn KeyTree.makes_few_keys(
+  self,
+  before: KeyTree,
+  leaving: Set<Device>,
+  joins: Int,
+) -> Bool {
+  top = @top else return true
+  made = top.branches_after(before.epoch)
+  was = before.top else return made < joins
+
+  // A join that takes a freed leaf costs nothing. The others cost one each, and share one way up.
+  unplaced = joins - was.leaves_in(leaving)
+  for_joins = if unplaced > 0 { unplaced + max(0, was.height() - 1) } else { 0 }
+
+  // Removals cost at most one for each level of each device, and however many there are, at most
+  // two for each branch whose key one of them knew.
+  for_removals = min(was.leaves_in(leaving) * was.height(), 2 * was.branches_above(leaving))
+  made <= for_removals + for_joins
 }

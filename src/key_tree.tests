@@ -1,3 +1,4 @@
+import random
 import ./trees { Draw, Number, holders_of, members_of, numbered, tree_of }
 
 // How many keys of the tree its last batch made.
@@ -41,6 +42,43 @@ test "a key that several removed devices share is replaced once" {
 test "a joining device takes the leaf of one that leaves" {
   // That's its own key, and the 6 above it.
   expect new_key_count(tree_of(64).after_batch(Set.of(["d9"]), ["new"])) == 7
+}
+
+test "joins make two keys each, and share one way up the tree" {
+  // These counts include the new devices' own keys.
+  expect new_key_count(tree_of(63).after_batch(Set(), ["new"])) == 1 + 6
+  expect new_key_count(tree_of(64).after_batch(Set(), numbered(64, 84))) == 20 + 20
+  expect new_key_count(tree_of(4).after_batch(Set(), numbered(4, 504))) == 500 + 500
+}
+
+test "removing a whole side of the tree replaces nothing on the other" {
+  expect new_key_count(tree_of(512).after_batch(Set.of(numbered(0, 256)), [])) == 0
+  expect new_key_count(tree_of(512).after_batch(Set.of(numbered(0, 128)), [])) == 1
+}
+
+// Unlike the claims, this goes by who holds each key, and it also counts the keys that retire.
+test "a batch among hundreds of devices leaves alone what its changes don't call for" (seed: Int) {
+  var rng = random.new(seed), tree = tree_of(300), next = 300
+  for _ in 0..12 {
+    members = tree.devices()
+    leaving =
+      Set.of(List.filled_by(rng.below(1 << rng.below(7)), _ => members[rng.below(members.size)]))
+    joining = numbered(next, next + rng.below(1 << rng.below(7)))
+    next += joining.size
+    (before, levels) = (holders_of(tree), tree.top?.height() else 0)
+    tree = tree.after_batch(leaving, joining)
+    after = holders_of(tree)
+
+    known = before.count((_, holders) => holders.size > 1 and holders.has_any(leaving))
+    unplaced = max(0, joining.size - leaving.size)
+    for_joins = if unplaced > 0 { levels - 1 } else { 0 }
+    made = after.count((label, holders) => label.epoch == tree.epoch and holders.size > 1)
+    expect made <= min(leaving.size * levels, 2 * known) + unplaced + for_joins
+
+    needless =
+      before.count((label, holders) => not after.has(label) and not holders.has_any(leaving))
+    expect needless <= known + leaving.size + for_joins
+  }
 }
 
 test "the tree gets lower as it empties" {

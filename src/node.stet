@@ -105,11 +105,23 @@ pub fn merge(a: Node, b: Node, edit maker: KeyMaker) -> Node {
   }
 
   claim max(a.height(), b.height()) <= result.height() <= max(a.height(), b.height()) + 1
+  claim if a.is_all_after(maker.epoch - 1) and b.is_all_after(maker.epoch - 1) {
+    result.is_all_after(maker.epoch - 1)
+  }
+
   claim if -1 <= a.height() - b.height() <= 1 { result.height() == max(a.height(), b.height()) + 1 }
   claim result.branches_after(maker.epoch - 1)
     <= a.branches_after(maker.epoch - 1)
       + b.branches_after(maker.epoch - 1)
       + max(1, max(a.height() - b.height(), b.height() - a.height()))
+
+  // Sinking through branches that this batch has only just made replaces no more keys.
+  claim if (a.is_all_after(maker.epoch - 1) and a.height() >= b.height())
+      or (b.is_all_after(maker.epoch - 1) and b.height() >= a.height()) {
+    result.branches_after(maker.epoch - 1)
+      <= a.branches_after(maker.epoch - 1) + b.branches_after(maker.epoch - 1) + 1
+  }
+
   claim every device: Device {
     result.leaves_of(device) == a.leaves_of(device) + b.leaves_of(device)
   }
@@ -129,7 +141,7 @@ pub fn build(devices: [Device], edit maker: KeyMaker) -> Node {
   decreases devices.size
 
   claim is_made_from(result, none, none, old maker, maker)
-  claim result.size() == devices.size
+  claim result.size() == devices.size and result.is_all_after(maker.epoch - 1)
   claim every device: Device { result.leaves_of(device) == devices.count_of(device) }
 
   if devices.size == 1 { return new_leaf(devices[0], edit maker) }
@@ -201,6 +213,16 @@ pub fn Node.without(
     }
   }
 
+  // Each level above a leaving device costs either a new branch or a level of the tree's height.
+  claim if @key().epoch < maker.epoch {
+    match result {
+      none => @height() <= @levels_above(leaving)
+      some(rest) => rest.height() <= @height()
+        and rest.branches_after(maker.epoch - 1) + @height() - rest.height()
+          <= @levels_above(leaving)
+    }
+  }
+
   if not @has_any_of(leaving) { return self }
 
   match self {
@@ -252,11 +274,38 @@ pub spec fn Node.leaves_in(self, devices: Set<Device>) -> Int {
 
 // How many branches have a key that's newer than epoch `since`.
 pub spec fn Node.branches_after(self, since: Int) -> Int {
+  claim 0 <= result < @size()
+
+  :branch(branch) = self else return 0
+  below = branch.taller.branches_after(since) + branch.shorter.branches_after(since)
+  if branch.key.epoch <= since { 0 } else { 1 + below }
+}
+
+// Whether every branch does.
+pub spec fn Node.is_all_after(self, since: Int) -> Bool { @branches_after(since) == @size() - 1 }
+
+// How many branches have a key that at least one of the devices holds.
+pub spec fn Node.branches_above(self, devices: Set<Device>) -> Int {
   claim result >= 0
 
   :branch(branch) = self else return 0
-  if branch.key.epoch <= since { return 0 }
-  1 + branch.taller.branches_after(since) + branch.shorter.branches_after(since)
+  if @leaves_in(devices) == 0 { return 0 }
+  1 + branch.taller.branches_above(devices) + branch.shorter.branches_above(devices)
+}
+
+// The levels on the ways down to the devices, counting once what they share. A branch stands for
+// two levels if a way goes on to a side that's two below it.
+pub spec fn Node.levels_above(self, devices: Set<Device>) -> Int {
+  claim 0 <= result <= 2 * @branches_above(devices)
+  claim result <= @leaves_in(devices) * @height()
+
+  :branch(branch) = self else return 0
+  if @leaves_in(devices) == 0 { return 0 }
+  lowest = if branch.shorter.leaves_in(devices) > 0 { branch.shorter } else { branch.taller }
+  @height()
+    - lowest.height()
+    + branch.taller.levels_above(devices)
+    + branch.shorter.levels_above(devices)
 }
 
 // How many nodes have this key.

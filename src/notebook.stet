@@ -82,6 +82,7 @@ pub fn Notebook.has_queued_changes(self) -> Bool {
 pub fn Notebook.after_batch(self) -> Notebook {
   claim if @is_sound() { result.is_sound() and result.tree.follows(@tree, @leaving) }
   claim result.tree.keeps_own_keys(@tree, @leaving)
+  claim result.tree.makes_few_keys(@tree, @leaving, @joining.size)
   claim result.leaving.is_empty() and result.joining.is_empty()
 
   claim every device: Device {
