@@ -120,3 +120,26 @@ pub proof fn has_few_levels(notebook: Notebook) {
 
   if notebook.tree.top is some(top) { node.is_low(top) }
 }
+
+// What may be saved in place of `before`: the same tree with no queued removal dropped, or else the
+// tree that follows from running all of its queue.
+pub spec fn Notebook.may_replace(self, before: Notebook) -> Bool {
+  if identical(@tree, before.tree) {
+    every device in before.leaving { @leaving.has(device) }
+  } else {
+    @is_batch_of(before)
+  }
+}
+
+pub spec fn Notebook.is_batch_of(self, before: Notebook) -> Bool {
+  @tree.follows(before.tree, before.leaving)
+    and @tree.keeps_own_keys(before.tree, before.leaving)
+    and @tree.makes_few_keys(before.tree, before.leaving, before.joining.size)
+    and @leaving.is_empty()
+    and @joining.is_empty()
+    and every device: Device {
+      @tree.includes(device)
+        == (before.joining.has(device)
+          or (before.tree.includes(device) and not before.leaving.has(device)))
+    }
+}

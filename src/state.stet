@@ -27,17 +27,52 @@ pub State is saved_state.Stored {
     State { notebooks } = after  // A new table won't compile until it's listed here.
 
     only_own = notebooks.all_changes(before.notebooks, ((owner, _), _, _) => owner == tx.user_id)
-    tx.guard_rule("an account can change only its own notebooks", only_own)
+    kept_only_own = tx.keeps_rule("an account can change only its own notebooks", only_own)
+    proved require kept_only_own
 
     // A row's owner decides who can read it.
     true_owner =
       notebooks.all_new_values(before.notebooks, row => row.owner, id => id == tx.user_id)
-    tx.guard_rule("a notebook belongs to the account that made it", true_owner)
+    kept_true_owner = tx.keeps_rule("a notebook belongs to the account that made it", true_owner)
+    proved require kept_true_owner
 
     tx.guard_rule(
       "an account's notebooks are within its quota",
       notebooks.count_under(tx.user_id) <= max_notebooks,
       message: "You have too many notebooks.",
     )
+
+    // These are proved of every change, and never run. src/history.stet builds on them.
+    if not tx.skips_proof {
+      proved require if before.is_sound() { after.is_sound() }
+      proved require if before.is_sound() { after.may_replace(before) }
+    }
+  }
+}
+
+// The terms that claims use.
+
+spec fn State.notebook(self, id: (Text, Text)) -> Notebook? {
+  stored = try @notebooks.row(id)
+  stored.read(private_rows.read_as(stored.owner))
+}
+
+spec fn State.is_sound(self) -> Bool {
+  every id: (Text, Text) {
+    if @notebook(id) is some(found) { found.is_sound() }
+  }
+}
+
+pub proof fn starts_sound() { claim State {}.is_sound() }
+
+// A new notebook starts empty, so a deleted one's tree can't be brought back either.
+spec fn State.may_replace(self, before: State) -> Bool {
+  every id: (Text, Text) {
+    if @notebook(id) is some(now) {
+      match before.notebook(id) {
+        some(was) => now.may_replace(was)
+        none => now.tree.epoch == 0 and now.tree.top is none
+      }
+    }
   }
 }
