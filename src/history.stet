@@ -1,67 +1,132 @@
-// The spec's promises, over any number of batches. This module has only proofs.
+// The spec's promises, over any number of changes. This module has only proofs.
 import ./key { Epoch, Key }
-import ./key_tree { KeyTree }
 import ./node { Device }
+import ./notebook { Notebook }
 import ./plan
 
-// `trees` are a notebook's trees in successive epochs, and `leaving[i]` left just after `trees[i]`.
-// `Notebook.after_batch` claims just this of each step.
-pub spec fn is_history(trees: [KeyTree], leaving: [Set<Device>]) -> Bool {
-  trees.size == leaving.size + 1
-    and (every tree in trees { tree.is_sound() })
-    and every i in 0..leaving.size { trees[i + 1].follows(trees[i], leaving[i]) }
+// `saved` is what was stored for one notebook after each change in turn. `State.rules` has every
+// route prove just this of each step.
+pub spec fn is_history(saved: [Notebook]) -> Bool {
+  (every each in saved { each.is_sound() })
+    and every i in 1..saved.size { saved[i].may_replace(saved[i - 1]) }
 }
 
-// A key that a device ever held is out of use once the device has been removed. No plan and no
-// catch-up delivers anything under it, or delivers it, however far back they start.
+// Once a device's removal has been queued, any key that it ever held is out of use from the next
+// epoch on. No plan and no catch-up delivers anything under it, or delivers it, however far back
+// they start.
 pub proof fn nothing_goes_under_a_removed_key(
-  trees: [KeyTree],
-  leaving: [Set<Device>],
+  saved: [Notebook],
   device: Device,
   label: Key,
   held_at: Int,
-  left_at: Int,
+  queued_at: Int,
   now: Int,
 ) {
-  require is_history(trees, leaving), 0 <= held_at <= left_at < now < trees.size
-  require trees[held_at].gives(device, label), leaving[left_at].has(device)
+  require is_history(saved), 0 <= held_at <= queued_at < now < saved.size
+  require saved[held_at].tree.gives(device, label), saved[queued_at].leaving.has(device)
+  require saved[now].tree.epoch > saved[queued_at].tree.epoch
 
-  claim not trees[now].uses(label)
+  spec tree = saved[now].tree
+  claim not tree.uses(label)
   claim every since: Epoch {
-    every step in plan.deliveries(trees[now], since) { step.under != label and step.key != label }
+    every step in plan.deliveries(tree, since) { step.under != label and step.key != label }
   }
 
   claim every since: Epoch, other: Device {
-    if plan.catch_up(trees[now], other, since) is some(found) {
+    if plan.catch_up(tree, other, since) is some(found) {
       every step in found.steps { step.under != label and step.key != label }
     }
   }
 
-  holders_never_change(trees, leaving, device, label, held_at, now)
+  holders_never_change(saved, device, label, held_at, queued_at)
+  holders_never_change(saved, device, label, queued_at, now)
+  removal_waits_for_its_batch(saved, device, label, queued_at, now)
 }
 
-// If a key from epoch `then` or before is still in use, it has had the same holders ever since, and
-// none of them has left. So a device that was offline has the old key that its catch-up starts
-// from, and one that joined later holds no old key.
+// A device whose removal was never queued is still in the tree, however long it has been offline.
+// Its catch-up leads to the notebook key from a key that it really had at the time.
+pub proof fn a_remaining_device_catches_up(saved: [Notebook], device: Device, then: Int, now: Int) {
+  require is_history(saved), 0 <= then <= now < saved.size
+  require saved[then].tree.includes(device)
+  require every i in then..now { not saved[i].leaving.has(device) }
+
+  spec was = saved[then].tree
+  spec tree = saved[now].tree
+  claim tree.top is some(top)
+    and plan.catch_up(tree, device, was.epoch) is some(found)
+    and was.gives(device, plan.highest_known(top, device, was.epoch))
+    and (tree.epoch == was.epoch
+      or plan.leads(
+        found.steps,
+        plan.highest_known(top, device, was.epoch),
+        key.notebook_key(tree.epoch),
+      ))
+
+  own_key_lasts(saved, device, then, now)
+  if tree.top is some(top) {
+    holders_never_change(saved, device, plan.highest_known(top, device, was.epoch), then, now)
+  }
+}
+
+// If a key from the epoch of `then` or before is still in use, it has had the same holders ever
+// since. So a device that joined later holds no old key.
 pub proof fn holders_never_change(
-  trees: [KeyTree],
-  leaving: [Set<Device>],
+  saved: [Notebook],
   device: Device,
   label: Key,
   then: Int,
   now: Int,
 ) {
-  require is_history(trees, leaving), 0 <= then <= now < trees.size
+  require is_history(saved), 0 <= then <= now < saved.size
   decreases now
 
-  claim trees[then].epoch <= trees[now].epoch
-  claim if trees[now].uses(label) and label.epoch <= trees[then].epoch {
-    trees[now].gives(device, label) == trees[then].gives(device, label) and every i in then..now {
-      not (leaving[i].has(device) and trees[then].gives(device, label))
-    }
+  spec was = saved[then].tree
+  spec tree = saved[now].tree
+  claim was.epoch <= tree.epoch
+  claim if tree.uses(label) and label.epoch <= was.epoch {
+    was.uses(label) and tree.gives(device, label) == was.gives(device, label)
+  }
+
+  if then < now { holders_never_change(saved, device, label, then, now - 1) }
+}
+
+// A removal stays queued until the epoch changes, and then the device's keys are gone.
+proof fn removal_waits_for_its_batch(
+  saved: [Notebook],
+  device: Device,
+  label: Key,
+  then: Int,
+  now: Int,
+) {
+  require is_history(saved), 0 <= then <= now < saved.size, saved[then].leaving.has(device)
+  decreases now
+
+  spec was = saved[then].tree
+  spec tree = saved[now].tree
+  claim if tree.epoch == was.epoch {
+    identical(tree, was) and saved[now].leaving.has(device)
+  } else {
+    tree.epoch > was.epoch and not (was.gives(device, label) and tree.uses(label))
   }
 
   if then < now {
-    holders_never_change(trees, leaving, device, label, then, now - 1)
+    removal_waits_for_its_batch(saved, device, label, then, now - 1)
   }
+}
+
+// A device that stays has the same own key throughout.
+proof fn own_key_lasts(saved: [Notebook], device: Device, then: Int, now: Int) {
+  require is_history(saved), 0 <= then <= now < saved.size
+  require saved[then].tree.includes(device)
+  require every i in then..now { not saved[i].leaving.has(device) }
+  decreases now
+
+  claim saved[now].tree.includes(device)
+  claim every label: Key {
+    saved[now].tree.is_own_key(device, label) == saved[then].tree.is_own_key(device, label)
+  }
+
+  if then < now { own_key_lasts(saved, device, then, now - 1) }
+  if saved[then].tree.top is some(top) { node.has_one_own_key(top, device) }
+  if saved[now].tree.top is some(top) { node.has_one_own_key(top, device) }
 }

@@ -379,6 +379,27 @@ pub proof fn holds_or_lacks(tree: Node?) {
   }
 }
 
+// A device that's on one leaf has just one own key.
+pub proof fn has_one_own_key(tree: Node, device: Device) {
+  claim if tree.includes(device) {
+    any key: Key { tree.has_leaf(device, key) }
+  }
+
+  claim every a: Key, b: Key {
+    if tree.leaves_of(device) <= 1 and tree.has_leaf(device, a) and tree.has_leaf(device, b) {
+      a == b
+    }
+  }
+
+  match tree {
+    :leaf(leaf) => { prove tree.has_leaf(leaf.device, leaf.key) }
+    :branch(branch) => {
+      has_one_own_key(branch.taller, device)
+      has_one_own_key(branch.shorter, device)
+    }
+  }
+}
+
 // The leaves of a set of devices can be counted one device at a time.
 pub proof fn leaves_add_up(tree: Node, devices: Set<Device>) {
   claim tree.leaves_in(devices) == devices.keys().sum(device => tree.leaves_of(device))
