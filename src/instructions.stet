@@ -4,7 +4,7 @@ import json { Json }
 import server/http { Request, SignedIn }
 import server/verbs { Verbs }
 import ./access
-import ./key { Epoch }
+import ./key { Epoch, Key }
 import ./key_tree { KeyTree }
 import ./node { Device }
 import ./plan { Delivery }
@@ -18,6 +18,10 @@ pub fn add_routes(edit router: http.Router<Text>) {
 pub data Step is Json { key: Text, under: Text }
 
 fn steps_of(deliveries: [Delivery]) -> List<Step> {
+  claim result.size == deliveries.size and every i, step in result {
+    step.key == deliveries[i].key.label() and step.under == deliveries[i].under.label()
+  }
+
   deliveries.map(delivery => Step { key: delivery.key.label(), under: delivery.under.label() })
 }
 
@@ -36,6 +40,42 @@ pub data Plan {
 pub Plan is Json { writes_null = true }
 
 pub fn plan_of(tree: KeyTree, since: Epoch) -> Plan {
+  claim result.since == since and result.epoch == tree.epoch
+  claim result.notebook_key
+    == if tree.size() == 0 { none } else { some(key.notebook_key(tree.epoch).label()) }
+  claim result.deliveries == steps_of(plan.deliveries(tree, since))
+
+  // `new_keys` has each newer shared key once, and nothing else.
+  claim result.new_keys.all_distinct(name => name)
+  claim every label: Key {
+    if tree.is_shared_key(label) and label.epoch > since { result.new_keys.has(label.label()) }
+  }
+
+  claim every name in result.new_keys {
+    any label: Key {
+      name == label.label() and tree.is_shared_key(label) and label.epoch > since
+    }
+  }
+
+  // `device_keys` has each newer own key with its device, and nothing else.
+  claim every device: Device, label: Key {
+    if tree.is_own_key(device, label) and label.epoch > since {
+      result.device_keys.has(DeviceKey { device, key: label.label() })
+    }
+  }
+
+  claim every entry in result.device_keys {
+    any label: Key {
+      entry.key == label.label() and tree.is_own_key(entry.device, label) and label.epoch > since
+    }
+  }
+
+  claim if tree.is_sound() {
+    every device: Device {
+      result.device_keys.count(entry => entry.device == device) <= 1
+    }
+  }
+
   joined = tree.leaves().filter(leaf => leaf.key.epoch > since)
   deliveries = steps_of(plan.deliveries(tree, since))
   Plan {

@@ -8,6 +8,9 @@ pub data Key { epoch: Epoch, serial: Int }
 
 pub fn Key.label(self) -> Text { "k{@epoch}.{@serial}" }
 
+// The app knows a key only by its label, so this carries each claim about keys over to the replies.
+pub proof fn labels_differ(a: Key, b: Key) { claim (a.label() == b.label()) == (a == b) }
+
 // Serial 0 is kept for the key that locks the notes. It's never in the tree.
 pub fn notebook_key(epoch: Epoch) -> Key { Key { epoch, serial: 0 } }
 

@@ -97,6 +97,11 @@ pub spec fn KeyTree.is_own_key(self, device: Device, label: Key) -> Bool {
   node.has_leaf(@top, device, label)
 }
 
+// Whether this is a key that the app makes and delivers: a branch's, or the notebook key.
+pub spec fn KeyTree.is_shared_key(self, label: Key) -> Bool {
+  @top is some(top) and (top.has_branch(label) or (label.epoch == @epoch and label.serial == 0))
+}
+
 // No device is on two leaves, no label is on two nodes, and no node has a notebook key's label.
 pub spec fn KeyTree.is_sound(self) -> Bool {
   (every device: Device { node.leaves_of(@top, device) <= 1 }) and every label: Key {

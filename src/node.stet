@@ -58,6 +58,11 @@ pub fn Node.leaves(self) -> List<Leaf> {
     result.any(leaf => leaf.device == device) == @includes(device)
   }
 
+  claim every leaf: Leaf { result.has(leaf) == @has_leaf(leaf.device, leaf.key) }
+  claim every device: Device {
+    result.count(leaf => leaf.device == device) == @leaves_of(device)
+  }
+
   match self {
     :leaf(leaf) => [leaf]
     :branch(branch) => branch.taller.leaves() + branch.shorter.leaves()
@@ -254,6 +259,14 @@ pub spec fn Node.has_leaf(self, device: Device, key: Key) -> Bool {
   }
 }
 
+// Whether this is a key that's above other keys.
+pub spec fn Node.has_branch(self, key: Key) -> Bool {
+  claim if result { @copies_of(key) > 0 }
+
+  :branch(branch) = self else return false
+  branch.key == key or branch.taller.has_branch(key) or branch.shorter.has_branch(key)
+}
+
 pub spec fn Node.leaves_of(self, device: Device) -> Int {
   claim result >= 0 and (result > 0) == @includes(device)
 
@@ -376,6 +389,22 @@ pub proof fn holds_or_lacks(tree: Node?) {
   if tree is some(:branch(branch)) {
     holds_or_lacks(branch.taller)
     holds_or_lacks(branch.shorter)
+  }
+}
+
+// Each key is a branch's or a device's own. So a plan's `new_keys` and `device_keys` between them
+// have every new key, and none is in both.
+pub proof fn is_branch_or_leaf(tree: Node, key: Key) {
+  spec is_own = any device: Device { tree.has_leaf(device, key) }
+  claim (tree.copies_of(key) > 0) == (tree.has_branch(key) or is_own)
+  claim if tree.has_branch(key) and is_own { tree.copies_of(key) > 1 }
+
+  match tree {
+    :leaf(leaf) => { prove tree.has_leaf(leaf.device, leaf.key) }
+    :branch(branch) => {
+      is_branch_or_leaf(branch.taller, key)
+      is_branch_or_leaf(branch.shorter, key)
+    }
   }
 }
 

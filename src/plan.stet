@@ -19,6 +19,11 @@ pub fn deliveries(tree: KeyTree, since: Epoch) -> List<Delivery> {
     every device: Device { reaches(result, tree, device, since) }
   }
 
+  // It delivers every newer key but the devices' own.
+  claim every label: Key {
+    result.any(step => step.key == label) == (tree.is_shared_key(label) and label.epoch > since)
+  }
+
   // Each new branch's key goes out once under each of its sides, and the notebook key goes out
   // once.
   claim if tree.top is some(top) and since < tree.epoch {
@@ -33,6 +38,10 @@ pub fn deliveries(tree: KeyTree, since: Epoch) -> List<Delivery> {
 fn deliveries_below(top: Node, since: Epoch) -> List<Delivery> {
   claim result.size == 2 * top.branches_after(since)
   claim every step in result { is_edge(step, top) and step.key.epoch > since }
+  claim every label: Key {
+    result.any(step => step.key == label) == (top.has_branch(label) and label.epoch > since)
+  }
+
   claim every device: Device {
     if top.leaves_of(device) == 1 { climbs(result, top, device, since) }
   }
