@@ -3,14 +3,17 @@ import error
 import json { Json }
 import server/http { Request, Response, SignedIn }
 import server/private_rows { Private }
+import server/saved_state { Tx }
 import server/verbs { Verbs }
 import ./access
 import ./instructions { Plan }
+import ./key { Key }
+import ./key_tree { KeyTree }
 import ./node { Device }
-import ./notebook { Refusal }
-import ./notebooks
+import ./notebook { Notebook, Refusal }
+import ./notebooks { Summary }
 import ./plan
-import ./state { database }
+import ./state { database, State }
 
 pub fn add_routes(edit router: http.Router<Text>) {
   router.write("POST /notebooks/:id/batches", run_batch)
@@ -25,16 +28,44 @@ data Changes is Json { remove: List<Device> = [], join: List<Device> = [] }
 
 fn queue(caller: SignedIn<Text>, request: Request, id: Str, changes: Changes) -> Response {
   database.write(request, caller, (state, tx) => {
-    viewer = access.writer_for(tx)
-    before = access.notebook(state, viewer, id)
-    after = before.with_queued(changes.remove, changes.join) catch refusal { fail refused(refusal) }
-
-    // A lost device has to be removable even when the server is short of room.
-    if changes.join.is_empty() { tx.allow_when_full() }
-
-    state.notebooks.put(viewer.row_id(id), Private(tx.user_id, after))
-    http.json_of(200, notebooks.summary(id, after))
+    http.json_of(200, save_queued(edit state, edit tx, id, changes))
   })
+}
+
+fn save_queued(edit state: State, edit tx: Tx, id: Str, changes: Changes) -> Summary {
+  // A removal from the caller's own notebook is accepted.
+  claim if (old state).own_notebook(tx.user_id, id) is some(was)
+      and was.is_sound()
+      and changes.join.is_empty()
+      and changes.remove.all(device => was.knows(device)) {
+    succeeds
+  }
+
+  claim state.notebooks.differs_only_at((old state).notebooks, (tx.user_id, id))
+
+  // What's acknowledged has been put in the store.
+  claim if succeeds {
+    (old state).own_notebook(tx.user_id, id) is some(was)
+      and state.own_notebook(tx.user_id, id) is some(now)
+      and now.may_replace(was)
+      and (not was.is_sound() or now.is_sound())
+      and changes.join.all(device => now.joining.has(device))
+      and changes.remove.all(device => if was.tree.includes(device) {
+        now.leaving.has(device)
+      } else {
+        changes.join.has(device) or not now.joining.has(device)
+      })
+  }
+
+  viewer = access.writer_for(tx)
+  before = access.notebook(state, viewer, id)
+  after = before.with_queued(changes.remove, changes.join) catch refusal { fail refused(refusal) }
+
+  // A lost device has to be removable even when the server is short of room.
+  if changes.join.is_empty() { tx.allow_when_full() }
+
+  state.notebooks.put(viewer.row_id(id), Private(tx.user_id, after))
+  notebooks.summary(id, after)
 }
 
 fn refused(refusal: Refusal) -> error.Error {
@@ -53,22 +84,57 @@ data BatchReply is Json { removed: List<Device>, retired_keys: List<Text>, plan:
 
 fn run_batch(caller: SignedIn<Text>, request: Request, id: Str) -> Response {
   database.write(request, caller, (state, tx) => {
-    viewer = access.writer_for(tx)
-    before = access.notebook(state, viewer, id)
-    if not before.has_queued_changes() {
-      fail error.conflict("No join or removal is queued.", code: "nothing_queued")
-    }
-
-    if not before.leaving.is_empty() { tx.allow_when_full() }
-
-    after = before.after_batch()
-    state.notebooks.put(viewer.row_id(id), Private(tx.user_id, after))
-    reply = BatchReply {
-      removed: before.leaving.keys(),
-      retired_keys: plan.retired(before.tree, after.tree).map(key => key.label()),
-      plan: instructions.plan_of(after.tree, before.tree.epoch),
-    }
-
-    http.json_of(200, reply)
+    http.json_of(200, save_batch(edit state, edit tx, id))
   })
+}
+
+fn save_batch(edit state: State, edit tx: Tx, id: Str) -> BatchReply {
+  // A batch is run whenever the caller's own notebook has something queued.
+  claim if (old state).own_notebook(tx.user_id, id) is some(was) {
+    succeeds == (was.leaving.size + was.joining.size > 0)
+  }
+
+  claim state.notebooks.differs_only_at((old state).notebooks, (tx.user_id, id))
+
+  // The reply describes the batch that has been put in the store.
+  claim if succeeds {
+    (old state).own_notebook(tx.user_id, id) is some(was)
+      and state.own_notebook(tx.user_id, id) is some(now)
+      and (not was.is_sound() or (now.is_sound() and now.is_batch_of(was)))
+      and result == reply_for(was, now.tree)
+  }
+
+  viewer = access.writer_for(tx)
+  before = access.notebook(state, viewer, id)
+  if not before.has_queued_changes() {
+    fail error.conflict("No join or removal is queued.", code: "nothing_queued")
+  }
+
+  if not before.leaving.is_empty() { tx.allow_when_full() }
+
+  after = before.after_batch()
+  state.notebooks.put(viewer.row_id(id), Private(tx.user_id, after))
+  reply_for(before, after.tree)
+}
+
+fn reply_for(before: Notebook, after: KeyTree) -> BatchReply {
+  claim result.removed == before.leaving.keys()
+  claim result.plan == instructions.plan_of(after, before.tree.epoch)
+
+  // `retired_keys` has each key that has gone out of use, and nothing else.
+  claim every label: Key {
+    if before.tree.uses(label) and not after.uses(label) { result.retired_keys.has(label.label()) }
+  }
+
+  claim every name in result.retired_keys {
+    any label: Key {
+      name == label.label() and before.tree.uses(label) and not after.uses(label)
+    }
+  }
+
+  BatchReply {
+    removed: before.leaving.keys(),
+    retired_keys: plan.retired(before.tree, after).map(key => key.label()),
+    plan: instructions.plan_of(after, before.tree.epoch),
+  }
 }

@@ -7,6 +7,7 @@ import ./access
 import ./key { Epoch, Key }
 import ./key_tree { KeyTree }
 import ./node { Device }
+import ./notebook { Notebook }
 import ./plan { Delivery }
 import ./state { database }
 
@@ -117,21 +118,40 @@ fn show_catch_up(
 ) -> CatchUpReply {
   database.read(request, state => {
     notebook = access.notebook(state, access.viewer_for(caller), id)
-    check_has_happened(notebook.tree, wanted.since)
-
-    // A device that's known to be lost mustn't be helped to newer keys while its batch waits.
-    if notebook.leaving.has(wanted.device) {
-      fail error.conflict("The device is queued for removal.", code: "leaving")
-    }
-
-    found = plan.catch_up(notebook.tree, wanted.device, wanted.since)
-      else fail error.new(404, "The device isn't in the notebook.", code: "not_a_member")
-
-    CatchUpReply {
-      epoch: notebook.tree.epoch,
-      notebook_key: key.notebook_key(notebook.tree.epoch).label(),
-      device_key: found.device_key.label(),
-      steps: steps_of(found.steps),
-    }
+    catch_up_of(notebook, wanted.device, wanted.since)
   })
+}
+
+fn catch_up_of(notebook: Notebook, device: Device, since: Epoch) -> CatchUpReply {
+  // Every remaining device is answered, and no other.
+  claim succeeds
+    == (notebook.tree.includes(device)
+      and not notebook.leaving.has(device)
+      and since <= notebook.tree.epoch)
+
+  claim if succeeds {
+    plan.catch_up(notebook.tree, device, since) is some(found)
+      and result.epoch == notebook.tree.epoch
+      and result.notebook_key == key.notebook_key(notebook.tree.epoch).label()
+      and result.device_key == found.device_key.label()
+      and result.steps == steps_of(found.steps)
+  }
+
+  tree = notebook.tree
+  check_has_happened(tree, since)
+
+  // A device that's known to be lost mustn't be helped to newer keys while its batch waits.
+  if notebook.leaving.has(device) {
+    fail error.conflict("The device is queued for removal.", code: "leaving")
+  }
+
+  found = plan.catch_up(tree, device, since)
+    else fail error.new(404, "The device isn't in the notebook.", code: "not_a_member")
+
+  CatchUpReply {
+    epoch: tree.epoch,
+    notebook_key: key.notebook_key(tree.epoch).label(),
+    device_key: found.device_key.label(),
+    steps: steps_of(found.steps),
+  }
 }

@@ -52,6 +52,12 @@ pub State is saved_state.Stored {
 
 // The terms that claims use.
 
+pub spec fn State.own_notebook(self, account: Str, id: Str) -> Notebook? {
+  stored = try @notebooks.row((account, id))
+  stored.read(private_rows.read_as(account))
+}
+
+// Whoever it belongs to.
 spec fn State.notebook(self, id: (Text, Text)) -> Notebook? {
   stored = try @notebooks.row(id)
   stored.read(private_rows.read_as(stored.owner))
