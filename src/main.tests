@@ -1,10 +1,14 @@
 // These tests run the real server on a simulated network, disk and clock.
 import json
+import random
 import tasks
 import server/access_test { Customer }
 import server/request_search
-import server/scenarios { Reply, TestClient, anonymous, as_user, day, kill, start, wait }
+import server/scenarios {
+  Reply, TestClient, anonymous, as_user, day, kill, power_loss, start, wait,
+}
 import server/two_worlds
+import ./app_model { App }
 
 with scenarios
 
@@ -197,6 +201,70 @@ test "a device can't catch up before it has joined, or once its removal is queue
     expect ann.get("{path}/catch-up?device=a").text_at("error") == "not_a_member"
     expect ann.get("{path}/catch-up?device=b").text_at("device_key").starts_with("k2.")
     expect ann.get(newcomer).status() == 200
+  })
+}
+
+const some_devices: List<Text> = List.filled_by(14, i => "d{i}")
+
+fn draw_devices(edit rng: random.Rng, from: [Text]) -> List<Text> {
+  // Now and then any device will do, so that some requests are refused.
+  if rng.below(10) == 0 {
+    return List.filled_by(2, _ => some_devices[rng.below(some_devices.size)])
+  }
+
+  var drawn = copy from
+  rng.shuffle(edit drawn)
+  drawn.truncate(rng.below(1 << rng.below(5)))
+  drawn
+}
+
+fn queue_some(client: TestClient, path: Str, edit app: App, edit rng: random.Rng) {
+  remove = draw_devices(edit rng, some_devices.filter(device => app.has_heard_of(device)))
+  join = draw_devices(
+    edit rng,
+    some_devices.filter(device => remove.has(device) or not app.has_heard_of(device)),
+  )
+  reply = queue(client, path, remove, join)
+  match app.queue(remove, join) {
+    some(code) => expect reply.status() == 409 and reply.text_at("error") == code
+    none => expect reply.status() == 200
+  }
+}
+
+fn expect_to_catch_up(client: TestClient, path: Str, app: App, device: Text, since: Int) {
+  reply = client.get("{path}/catch-up?device={device}&since={since}")
+  match app.catch_up_refusal(device) {
+    some(code) => expect reply.text_at("error") == code
+    none => app.expect_catch_up(device, since, reply.body)
+  }
+}
+
+test "an app that goes only by the replies keeps its devices in, and removed ones out" (seed: Int) {
+  with_server(() => {
+    ann = sign_up("ann")
+    path = new_notebook(ann)
+    var app = App(), rng = random.new(seed)
+    for _ in 0..30 {
+      match rng.below(10) {
+        0 => {
+          power_loss()
+          start([])
+        }
+        1..=5 => queue_some(ann, path, edit app, edit rng)
+        else => if app.has_queued_changes() {
+          app.carry_out(run_batch(ann, path).body)
+        } else {
+          expect run_batch(ann, path).text_at("error") == "nothing_queued"
+        }
+      }
+
+      app.expect_devices(ann.get("{path}/devices").body)
+      since = rng.below(app.epoch + 1)
+      app.expect_plan(since, ann.get("{path}/plan?since={since}").body)
+      for _ in 0..2 {
+        expect_to_catch_up(ann, path, app, some_devices[rng.below(some_devices.size)], since)
+      }
+    }
   })
 }
 
