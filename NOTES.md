@@ -2,6 +2,7 @@
 
 ## Open questions about the spec
 - **When is a device "removed"?** Here, when the batch that has its removal is run. Until then the removal only waits in a queue, and the device's keys still work. The app decides when to run a batch, so for a stolen device it should run one at once.
+- **Must a removal work however short of room the server is?** Here it works only while the store's small reserve lasts, since each change saves the whole notebook again. With the disk full and the longest names, that was about 3 removals with their batches among 500 devices, and none among 4,000. With memory full, a request that removed 100 such devices was refused, and so, with a limit of under 256 MB, were single removals among 5,000. Doing better would take a row for each part of the tree.
 - **Does a returning device need the notebook keys that it missed?** The spec asks only for the current one, so catch-up skips the rest. If the app leaves old notes locked under old notebook keys, it has to keep those keys in the notebook, or lock the notes again.
 - **May a new device learn keys from before it joined?** Here it never does, so joins replace keys too.
 - **Who calls the service?** Here, the app's own backend, with one account that owns its notebooks. Devices have no accounts, and the app passes their instructions on.
@@ -27,4 +28,4 @@
 - A `since` that's later than the notebook's epoch gets 409 `future_epoch`.
 - A label means something only within its notebook, and the numbers in labels have gaps. Restoring a backup rewinds the epochs, so later labels are given out again: after a restore, move the devices to a new notebook.
 - Past batches aren't kept. A repeat under an idempotency key gets the first reply for a day, even if later batches have retired its keys, so the app should skip a plan that's older than one it has carried out. If that reply was over about 1 MB, the repeat gets 409 `already_done`, and `plan?since=` has the plan.
-- When the server is short of room, it still tries to save a request that only queues removals, and a batch that has one.
+- When the server is short of room, it still tries to save a request that only queues removals, and a batch that has one. If it can't, the request gets 507 or 503, saves nothing, and has to be sent again.

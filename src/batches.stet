@@ -33,6 +33,11 @@ fn queue(caller: SignedIn<Text>, request: Request, id: Str, changes: Changes) ->
 }
 
 fn save_queued(edit state: State, edit tx: Tx, id: Str, changes: Changes) -> Summary {
+  // Just a request that adds no device may use the room that's kept for when the server is full.
+  claim if succeeds {
+    (saved_state.Tx.allow_when_full called) == changes.join.is_empty()
+  }
+
   // A removal from the caller's own notebook is accepted.
   claim if (old state).own_notebook(tx.user_id, id) is some(was)
       and was.is_sound()
@@ -89,6 +94,11 @@ fn run_batch(caller: SignedIn<Text>, request: Request, id: Str) -> Response {
 }
 
 fn save_batch(edit state: State, edit tx: Tx, id: Str) -> BatchReply {
+  // Just a batch that removes a device may use the room that's kept for when the server is full.
+  claim if succeeds {
+    (saved_state.Tx.allow_when_full called) == (result.removed.size > 0)
+  }
+
   // A batch is run whenever the caller's own notebook has something queued.
   claim if (old state).own_notebook(tx.user_id, id) is some(was) {
     succeeds == (was.leaving.size + was.joining.size > 0)

@@ -5,7 +5,7 @@ import tasks
 import server/access_test { Customer }
 import server/request_search
 import server/scenarios {
-  Reply, TestClient, anonymous, as_user, day, kill, power_loss, start, wait,
+  Reply, TestClient, anonymous, as_user, day, kill, main_host, power_loss, start, wait,
 }
 import server/two_worlds
 import ./app_model { App }
@@ -308,6 +308,59 @@ test "whatever fails, an acknowledged removal is kept and a retry doesn't run it
     retried = run_batch(runner, path)
     expect retried.json_at("removed") == `["a"]` and ann.get(path).int_at("epoch") == 2
     if ran.end is :status(200) { expect retried.body == ran.body }
+  })
+}
+
+// The store keeps a small reserve of the disk, which only some changes may use.
+fn set_free_bytes(count: Int) {
+  main_host().edit_disk(disk => { disk.free_bytes = count })
+}
+
+// Makes a notebook of 500 devices, with the longest names.
+fn notebook_of_hundreds(client: TestClient) -> (Text, List<Text>) {
+  path = new_notebook(client)
+  devices = List.filled_by(500, i => "d{i}".pad_end(128, 'x'))
+  _ = queue(client, path, join: devices)
+  expect run_batch(client, path).status() == 200
+  (path, devices)
+}
+
+test "a device can be removed while the disk is full, though none can join" {
+  with_server(() => {
+    ann = sign_up("ann")
+    (path, devices) = notebook_of_hundreds(ann)
+    _ = queue(ann, path, join: ["early"])
+
+    set_free_bytes(0)
+    expect queue(ann, path, join: ["late"]).status() == 507
+    expect queue(ann, path, remove: devices[..1], join: ["late"]).status() == 507
+    expect run_batch(ann, path).status() == 507
+
+    expect queue(ann, path, remove: devices[..1]).status() == 200
+    expect run_batch(ann, path).text_at("removed.0") == devices[0]
+
+    power_loss()
+    start([])
+    expect ann.get("{path}/catch-up?device={devices[0]}").text_at("error") == "not_a_member"
+    expect ann.get(path).int_at("device_count") == 500
+  })
+}
+
+test "once the reserve has run out, a removal is refused and not lost, and works when there's room" {
+  with_server(() => {
+    ann = sign_up("ann")
+    (path, devices) = notebook_of_hundreds(ann)
+
+    set_free_bytes(0)
+    statuses = devices[..20].map(device => queue(ann, path, remove: [device]).status())
+    accepted = statuses.count(status => status == 200)
+    expect accepted > 0 and accepted < 20 and statuses[accepted..].all(status => status == 507)
+    expect ann.get(path).int_at("queued_removals") == accepted
+
+    set_free_bytes(1 << 30)
+    wait(1m)
+    expect queue(ann, path, remove: devices[19..20]).status() == 200
+    expect run_batch(ann, path).int_at("removed.size") == accepted + 1
   })
 }
 

@@ -13,16 +13,22 @@ data Notebook is Json { id: Text, device_count: Int }
 data Changes is Json { remove: List<Text>, join: List<Text> }
 data Step is Json { key: Text, under: Text }
 data Plan is Json { notebook_key: Text, new_keys: List<Text>, deliveries: List<Step> }
-data Batch is Json { retired_keys: List<Text>, plan: Plan }
+data Batch is Json { removed: List<Text>, retired_keys: List<Text>, plan: Plan }
 data CatchUp is Json { notebook_key: Text, device_key: Text, steps: List<Step> }
 data Devices is Json { devices: List<Text> }
 
 const max_devices = 5_000
 
 // Starts the server, and waits until it says that it's ready.
-fn start() -> exec.Child {
+fn start(variables: List<exec.EnvVar> = []) -> exec.Child {
   program = settings.program("PROGRAM") else panic("PROGRAM isn't set")
-  options = exec.Start { output: :pipe, error: :inherit, overrides: exec.any_environment() }
+  options = exec.Start {
+    output: :pipe,
+    error: :inherit,
+    settings: variables,
+    overrides: exec.any_environment(),
+  }
+
   :started(server) = exec.start(program, options) else panic("the server didn't start")
   if Exec.stream(server, :output)?.next() is none { panic("the server didn't start") }
   server
@@ -42,13 +48,43 @@ fn run_batch(api: web.Client, id: Str, remove: [Text], join: [Text]) -> Batch {
   api.post_json<Batch>("/notebooks/{id}/batches", "\{}")
 }
 
+fn status_of_joining(api: web.Client, id: Str, join: [Text]) -> u16? {
+  body = json.encode(Changes { remove: [], join })
+  request = web.Request { method: "POST", body: :bytes("application/json", body) }
+  api.send("/notebooks/{id}/queue", request).status()
+}
+
+fn new_notebook(api: web.Client) -> Text {
+  api.post_json<Notebook>("/notebooks", json.encode(NewNotebook { name: "Recipes" })).id
+}
+
+// Queues joins in other notebooks until memory is full, and then removes a device.
+fn remove_when_memory_is_full(api: web.Client) {
+  (id, devices) = (new_notebook(api), full_house("c"))
+  _ = run_batch(api, id, [], devices[..300])
+
+  spares = List.filled_by(2_000, _ => new_notebook(api))
+  var used = 0
+
+  // A large request may be turned away before the store is quite full, so smaller ones finish.
+  while status_of_joining(api, spares[used], devices[..1_000]) == 200 { used += 1 }
+  loop {
+    status = status_of_joining(api, spares[used], devices[..30])
+    if status == 507 { break }
+    ensure(status == 200, "a join is queued until memory is full")
+    used += 1
+  }
+
+  ensure(run_batch(api, id, devices[..1], []).removed == devices[..1], "the device is removed")
+}
+
 fn main() {
   url = settings.url("URL") else panic("URL isn't set")
   var api = web.Client { site: web.site(url) }, server = start()
   login = Login { name: "ann", password: "a long password" }
   token = api.post_json<Joined>("/join", json.encode(login)).token
   api.auth = web.bearer_from_secret(copy token, url)
-  id = api.post_json<Notebook>("/notebooks", json.encode(NewNotebook { name: "Recipes" })).id
+  id = new_notebook(api)
 
   (first, second) = (full_house("a"), full_house("b"))
   _ = run_batch(api, id, [], first)
@@ -76,6 +112,10 @@ fn main() {
 
     ensure(held == thinned.plan.notebook_key, "the device reaches the notebook key")
   }
+
+  _ = exec.stop(server, :kill, 0s)
+  server = start([exec.EnvVar { name: "STET_MEMORY", value: "192M" }])
+  remove_when_memory_is_full(api)
 
   // On Windows, :term is a kill.
   stopped = exec.stop(server, :term, 10s)
