@@ -41,3 +41,34 @@ pub fn notebook(state: State, viewer: Viewer, id: Str) -> Notebook {
   stored = error.found(state.notebooks.get(viewer.row_id(id)))
   error.found(read_notebook(viewer, stored))
 }
+
+// The rest is only for the proof, and nothing calls it.
+
+type Outcome = found(Notebook) | refused(error.Error)
+
+fn outcome(state: State, viewer: Viewer, id: Str) -> Outcome {
+  :found(notebook(state, viewer, id) catch refusal { return :refused(refusal) })
+}
+
+// Adding, changing or deleting another account's notebook makes no difference to what a viewer
+// finds under any id, or to how they're refused.
+pub fn keeps_others_hidden(
+  edit state: State,
+  viewer: Viewer,
+  asked_id: Str,
+  owner: Text,
+  id: Text,
+  other: Notebook?,
+) -> ProofOnly<Bool> fails nothing {
+  claim result
+
+  if owner == viewer.account() { return proof_only(true) }
+  before = outcome(state, viewer, asked_id)
+  match other {
+    some(row) => state.notebooks.put((owner, id), Private(owner, row))
+    none => state.notebooks.remove((owner, id))
+  }
+
+  after = outcome(state, viewer, asked_id)
+  proof_only(identical(before, after))
+}
