@@ -11,8 +11,8 @@
 1. No new key is ever delivered under a key that a removed device knew.
 2. Removing a device replaces every key that it knew, and none of them ever comes back.
 3. Every remaining device can reach the current notebook key by following its instructions in order, however long it was offline.
-4. A key shared by several removed devices is replaced only once per batch.
-5. The tree stays balanced, so removing one device calls for only a few new keys.
+4. A key shared by several removed devices is replaced only once per batch, and a batch replaces little more of the tree than its changes call for.
+5. The tree stays balanced and within 5,000 devices, so removing one device calls for only a few new keys.
 6. A join or a removal that was acknowledged is never lost, and never done twice.
 7. Nobody sees or changes another account's notebooks.
 
