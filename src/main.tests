@@ -311,6 +311,29 @@ test "whatever fails, an acknowledged removal is kept and a retry doesn't run it
   })
 }
 
+test "a retried batch doesn't deliver under the key of a device that has since been removed" {
+  with_server(() => {
+    ann = sign_up("ann")
+    path = notebook_of_four(ann)
+    retrier = ann.with_header("idempotency-key", "r")
+    _ = queue(ann, path, remove: ["a"])
+    expect run_batch(retrier, path).contains(`"under":"k1.2"`)  // That's b's own key.
+
+    _ = queue(ann, path, remove: ["b"])
+    _ = run_batch(ann, path)
+    _ = queue(ann, path, join: ["e"])
+
+    retried = run_batch(retrier, path)
+    expect not retried.contains(`"under":"k1.2"`)
+    expect retried.status() == 409 and retried.text_at("error") == "already_done"
+    expect retried.header("x-already-done") == "1"
+    expect ann.get(path).int_at("epoch") == 3
+
+    _ = ann.delete(path)
+    expect run_batch(retrier, path).text_at("error") == "already_done"
+  })
+}
+
 // The store keeps a small reserve of the disk, which only some changes may use.
 fn set_free_bytes(count: Int) {
   main_host().edit_disk(disk => { disk.free_bytes = count })
