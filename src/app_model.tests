@@ -112,6 +112,11 @@ pub fn App.carry_out(edit self, reply: Str) {
   (@epoch, @notebook_key, @leaving, @joining) = (plan.epoch, plan.notebook_key, Set(), Set())
 }
 
+// This holds of any reply, whatever its route or shape.
+pub fn App.expect_no_retired_key_is_used(self, reply: Str) {
+  for rest in reply.split_text(`"under":"`).list()[1..] { expect @in_use.has(rest.cut('"').0) }
+}
+
 pub fn App.expect_devices(self, reply: Str) {
   expect json.decode<Devices>(reply) == Devices {
     devices: @members.keys().sorted(),

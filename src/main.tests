@@ -5,7 +5,7 @@ import tasks
 import server/access_test { Customer }
 import server/request_search
 import server/scenarios {
-  Reply, TestClient, anonymous, as_user, day, kill, main_host, power_loss, start, wait,
+  Call, Reply, TestClient, anonymous, as_user, day, kill, main_host, power_loss, start, wait,
 }
 import server/two_worlds
 import ./app_model { App }
@@ -70,8 +70,12 @@ fn new_notebook(client: TestClient) -> Text {
   "/notebooks/{create_notebook(client, "Recipes").text_at("id")}"
 }
 
+fn changes_json(remove: [Text], join: [Text]) -> Text {
+  json.object().put("remove", remove).put("join", join).finish()
+}
+
 fn queue(client: TestClient, path: Str, remove: [Text] = [], join: [Text] = []) -> Reply {
-  client.post("{path}/queue", json.object().put("remove", remove).put("join", join).finish())
+  client.post("{path}/queue", changes_json(remove, join))
 }
 
 test "queued changes survive a crash" {
@@ -218,16 +222,46 @@ fn draw_devices(edit rng: random.Rng, from: [Text]) -> List<Text> {
   drawn
 }
 
-fn queue_some(client: TestClient, path: Str, edit app: App, edit rng: random.Rng) {
+// A write that was accepted, with the notebook's epoch after it.
+data Accepted { call: Call, reply: Text, epoch: Int }
+
+fn queue_some(client: TestClient, path: Str, edit app: App, edit rng: random.Rng) -> Accepted? {
   remove = draw_devices(edit rng, some_devices.filter(device => app.has_heard_of(device)))
   join = draw_devices(
     edit rng,
     some_devices.filter(device => remove.has(device) or not app.has_heard_of(device)),
   )
-  reply = queue(client, path, remove, join)
-  match app.queue(remove, join) {
-    some(code) => expect reply.status() == 409 and reply.text_at("error") == code
-    none => expect reply.status() == 200
+  call = client.new_request("POST", "{path}/queue", changes_json(remove, join))
+  reply = call.send()
+  if app.queue(remove, join) is some(code) {
+    expect reply.status() == 409 and reply.text_at("error") == code
+    return none
+  }
+
+  expect reply.status() == 200
+  Accepted { call, reply: reply.body, epoch: app.epoch }
+}
+
+fn run_queued(client: TestClient, path: Str, edit app: App) -> Accepted? {
+  call = client.new_request("POST", "{path}/batches", "")
+  reply = call.send()
+  if not app.has_queued_changes() {
+    expect reply.text_at("error") == "nothing_queued"
+    return none
+  }
+
+  app.carry_out(reply.body)
+  Accepted { call, reply: reply.body, epoch: app.epoch }
+}
+
+// A retry gets the first reply, unless that has instructions that are out of date.
+fn expect_safe_retry(earlier: Accepted, app: App) {
+  reply = earlier.call.send()
+  app.expect_no_retired_key_is_used(reply.body)
+  if earlier.reply.contains("deliveries") and earlier.epoch < app.epoch {
+    expect reply.status() == 409 and reply.text_at("error") == "already_done"
+  } else {
+    expect reply.body == earlier.reply
   }
 }
 
@@ -243,20 +277,21 @@ test "an app that goes only by the replies keeps its devices in, and removed one
   with_server(() => {
     ann = sign_up("ann")
     path = new_notebook(ann)
-    var app = App(), rng = random.new(seed)
-    for _ in 0..30 {
-      match rng.below(10) {
+    var app = App(), rng = random.new(seed), writes = List<Accepted>()
+    for round in 0..30 {
+      writer = ann.with_header("idempotency-key", "{round}")
+      accepted = match rng.below(10) {
         0 => {
           power_loss()
           start([])
+          none
         }
-        1..=5 => queue_some(ann, path, edit app, edit rng)
-        else => if app.has_queued_changes() {
-          app.carry_out(run_batch(ann, path).body)
-        } else {
-          expect run_batch(ann, path).text_at("error") == "nothing_queued"
-        }
+        1..=5 => queue_some(writer, path, edit app, edit rng)
+        else => run_queued(writer, path, edit app)
       }
+
+      if accepted is some(write) { writes.push(write) }
+      if rng.choice(writes) is some(earlier) { expect_safe_retry(earlier, app) }
 
       app.expect_devices(ann.get("{path}/devices").body)
       since = rng.below(app.epoch + 1)
