@@ -88,9 +88,25 @@ fn refused(refusal: Refusal) -> error.Error {
 data BatchReply is Json { removed: List<Device>, retired_keys: List<Text>, plan: Plan }
 
 fn run_batch(caller: SignedIn<Text>, request: Request, id: Str) -> Response {
-  database.write(request, caller, (state, tx) => {
+  response = database.write(request, caller, (state, tx) => {
     http.json_of(200, save_batch(edit state, edit tx, id))
   })
+
+  // A retry is given the stored reply, whose keys may since have been retired by a removal.
+  if response.is_repeat and not is_from_latest_batch(response, access.viewer_for(caller), id) {
+    stale = error.conflict("The batch was run, and its plan is out of date.", code: "already_done")
+    return http.coded_errors(request, stale).header("x-already-done", "1")
+  }
+
+  response
+}
+
+fn is_from_latest_batch(stored: Response, viewer: access.Viewer, id: Str) -> Bool {
+  body = stored.bytes()?.utf8() else panic("a batch's reply is JSON, and has no secret")
+  reply = json.try_decode<BatchReply>(body) else return false  // Another release wrote it.
+  state = database.state()
+  now = access.notebook(state, viewer, id) catch error.Error { status: 404, .. } { return false }
+  reply.plan.epoch == now.tree.epoch
 }
 
 fn save_batch(edit state: State, edit tx: Tx, id: Str) -> BatchReply {
