@@ -422,6 +422,22 @@ test "once the reserve has run out, a removal is refused and not lost, and works
   })
 }
 
+test "requests that change nothing don't use up the room that a removal needs" {
+  with_server(() => {
+    (ann, bo) = (sign_up("ann"), sign_up("bo"))
+    (path, devices) = notebook_of_hundreds(ann)
+    (other_path, _) = notebook_of_hundreds(bo)
+
+    set_free_bytes(0)
+    repeated = List.filled_by(20, _ => queue(ann, path, remove: devices[..1]).status())
+    empty = List.filled_by(20, _ => queue(bo, other_path).status())
+
+    expect run_batch(ann, path).status() == 200
+    expect (repeated + empty).all(status => status == 200)
+    expect ann.get(path).int_at("device_count") == 499
+  })
+}
+
 fn set_up_customer(name: Str) -> Customer {
   (owner, spare) = (sign_up(name), log_in(name))
   path = "/notebooks/{create_notebook(owner, "{name}'s recipes").text_at("id")}"
