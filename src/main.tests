@@ -438,6 +438,28 @@ test "requests that change nothing don't use up the room that a removal needs" {
   })
 }
 
+fn disk_writes() -> Int { main_host().edit_disk(disk => disk.changes_tried) }
+
+fn all_that_shows(client: TestClient, path: Str) -> List<Text> {
+  [client.get(path).body, client.get("{path}/devices").body, client.get("{path}/plan").body]
+}
+
+test "a request writes to the disk just when it changes the notebook" (seed: Int) {
+  with_server(() => {
+    ann = sign_up("ann")
+    path = notebook_of_four(ann)
+    devices: List<Text> = ["a", "b", "e", "f"]
+    var rng = random.new(seed)
+    for _ in 0..30 {
+      (writes, shown) = (disk_writes(), all_that_shows(ann, path))
+      remove = devices.filter(_ => rng.below(4) == 0)
+      join = devices.filter(_ => rng.below(5) == 0)
+      _ = if rng.below(8) == 0 { run_batch(ann, path) } else { queue(ann, path, remove, join) }
+      expect (disk_writes() > writes) == (all_that_shows(ann, path) != shown)
+    }
+  })
+}
+
 fn set_up_customer(name: Str) -> Customer {
   (owner, spare) = (sign_up(name), log_in(name))
   path = "/notebooks/{create_notebook(owner, "{name}'s recipes").text_at("id")}"
