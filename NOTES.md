@@ -29,4 +29,5 @@
 - A label means something only within its notebook, and the numbers in labels have gaps. Restoring a backup rewinds the epochs, so later labels are given out again: after a restore, move the devices to a new notebook.
 - Past batches aren't kept. A repeat under an idempotency key gets the first reply for a day, so the epoch, key and counts in it may be old.
 - A repeat of a batch gets 409 `already_done` once a later batch has run or the notebook is deleted, so that it never delivers under a retired key. So does a repeat whose reply wasn't kept: one of over about 1 MB, or of over 2,000 bytes if memory was half full. `plan?since=` then has what's still worth doing, but not `removed` or `retired_keys`.
+- A queue request that changes nothing doesn't save the notebook again, so it needs no room, except for its idempotency key.
 - When the server is short of room, it still tries to save a request that only queues removals, and a batch that has one. If it can't, the request gets 507 or 503, saves nothing, and has to be sent again.

@@ -69,7 +69,16 @@ fn save_queued(edit state: State, edit tx: Tx, id: Str, changes: Changes) -> Sum
   // A lost device has to be removable even when the server is short of room.
   if changes.join.is_empty() { tx.allow_when_full() }
 
-  state.notebooks.put(viewer.row_id(id), Private(tx.user_id, after))
+  // Saving writes the whole notebook, which would use up that room even if nothing had changed.
+  if after.leaving != before.leaving or after.joining != before.joining {
+    state.notebooks.put(viewer.row_id(id), Private(tx.user_id, after))
+  } else {
+    prove every device: Device {
+      after.leaving.has(device) == before.leaving.has(device)
+        and after.joining.has(device) == before.joining.has(device)
+    }
+  }
+
   notebooks.summary(id, after)
 }
 

@@ -346,6 +346,21 @@ test "whatever fails, an acknowledged removal is kept and a retry doesn't run it
   })
 }
 
+// The second request saves nothing itself, so it mustn't be answered until the first is safe.
+test "whatever fails, a removal that two callers ask for at once is kept if either is told so" {
+  with_server(() => {
+    ann = sign_up("ann")
+    path = notebook_of_four(ann)
+    replies = simulate(() => tasks.map([1, 2], _ => queue(ann, path, remove: ["a"])))
+
+    power_loss()
+    start([])
+    if replies.any(reply => reply.end is :status(200)) {
+      expect ann.get("{path}/devices").json_at("leaving") == `["a"]`
+    }
+  })
+}
+
 test "a retried batch doesn't deliver under the key of a device that has since been removed" {
   with_server(() => {
     ann = sign_up("ann")
