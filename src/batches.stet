@@ -38,28 +38,23 @@ fn save_queued(edit state: State, edit tx: Tx, id: Str, changes: Changes) -> Sum
     (saved_state.Tx.allow_when_full called) == changes.join.is_empty()
   }
 
-  // A removal from the caller's own notebook is accepted.
+  // A removal from the caller's own notebook is accepted, and so are new devices that fit.
   claim if (old state).own_notebook(tx.user_id, id) is some(was)
       and was.is_sound()
-      and changes.join.is_empty()
-      and changes.remove.all(device => was.knows(device)) {
+      and changes.remove.all(device => was.knows(device))
+      and (changes.join.is_empty() or was.has_room_for(changes.join)) {
     succeeds
   }
 
   claim state.notebooks.differs_only_at((old state).notebooks, (tx.user_id, id))
 
-  // What's acknowledged has been put in the store.
+  // The store has just what's acknowledged, and all that was queued before and not canceled.
   claim if succeeds {
     (old state).own_notebook(tx.user_id, id) is some(was)
       and state.own_notebook(tx.user_id, id) is some(now)
       and now.may_replace(was)
       and (not was.is_sound() or now.is_sound())
-      and changes.join.all(device => now.joining.has(device))
-      and changes.remove.all(device => if was.tree.includes(device) {
-        now.leaving.has(device)
-      } else {
-        changes.join.has(device) or not now.joining.has(device)
-      })
+      and now.has_queued(was, changes.remove, changes.join)
   }
 
   viewer = access.writer_for(tx)

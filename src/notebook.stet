@@ -29,27 +29,13 @@ pub type Refusal = not_a_member(Size) | already_a_member(Size) | too_many_device
 // only queued to join cancels its join.
 pub fn Notebook.with_queued(self, removals: [Device], joins: [Device]) -> Notebook {
   claim if succeeds and @is_sound() { result.is_sound() }
-
-  // No queued removal is ever dropped, even if the device joins again.
-  claim if succeeds {
-    result.tree == @tree and every device: Device {
-      result.leaving.has(device)
-          == (@leaving.has(device) or (removals.has(device) and @tree.includes(device)))
-        and result.joining.has(device)
-          == (joins.has(device) or (@joining.has(device) and not removals.has(device)))
-    }
-  }
+  claim if succeeds { result.has_queued(self, removals, joins) }
 
   // Nothing stands in the way of removing a notebook's devices, even if it's full.
   claim if @is_sound() and joins.is_empty() and removals.all(device => @knows(device)) { succeeds }
 
   // New devices can join while there's room for them.
-  claim if removals.all(device => @knows(device))
-      and joins.all(device => not @knows(device))
-      and joins.all_distinct(device => device)
-      and @size_after_batch() + joins.size <= 5_000 {
-    succeeds
-  }
+  claim if removals.all(device => @knows(device)) and @has_room_for(joins) { succeeds }
 
   members = Set.of(@tree.devices())
   var leaving = copy @leaving, joining = copy @joining
@@ -101,6 +87,29 @@ pub spec fn Notebook.knows(self, device: Device) -> Bool {
 }
 
 pub spec fn Notebook.size_after_batch(self) -> Int { @tree.size() - @leaving.size + @joining.size }
+
+// The devices are all new, and fit even if no more are removed.
+pub spec fn Notebook.has_room_for(self, joins: [Device]) -> Bool {
+  joins.all(device => not @knows(device))
+    and joins.all_distinct(device => device)
+    and @size_after_batch() + joins.size <= 5_000
+}
+
+// It's `before` with just these changes queued. No queued removal is ever dropped, even if the
+// device joins again, and a queued join is dropped only by that device's removal.
+pub spec fn Notebook.has_queued(
+  self,
+  before: Notebook,
+  removals: [Device],
+  joins: [Device],
+) -> Bool {
+  @tree == before.tree and every device: Device {
+    @leaving.has(device)
+        == (before.leaving.has(device) or (removals.has(device) and before.tree.includes(device)))
+      and @joining.has(device)
+        == (joins.has(device) or (before.joining.has(device) and not removals.has(device)))
+  }
+}
 
 // The tree is sound, only its devices are leaving, and none that's staying is queued to join. It
 // has at most 5,000 devices, both now and once the queue has run.
