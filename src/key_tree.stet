@@ -52,15 +52,6 @@ pub fn KeyTree.after_batch(self, leaving: Set<Device>, joining: [Device]) -> Key
       == ((@includes(device) and not leaving.has(device)) or joining.has(device))
   }
 
-  // Removing one device makes fewer new branches than the tree had levels. With the notebook key,
-  // that's at most one new key for each level.
-  claim if @top is some(was)
-      and was.leaves_in(leaving) == 1
-      and joining.is_empty()
-      and result.top is some(top) {
-    top.branches_after(@epoch) < was.height()
-  }
-
   claim result.makes_few_keys(self, leaving, joining.size)
 
   epoch = @epoch + 1
@@ -148,6 +139,10 @@ pub spec fn KeyTree.makes_few_keys(
   top = @top else return true
   made = top.branches_after(before.epoch)
   was = before.top else return made < joins
+
+  // Removing one device makes fewer new branches than the tree had levels. With the notebook key,
+  // that's at most one new key for each level.
+  if was.leaves_in(leaving) == 1 and joins == 0 and made >= was.height() { return false }
 
   // A join that takes a freed leaf costs nothing. The others cost one each, and share one way up.
   unplaced = joins - was.leaves_in(leaving)
