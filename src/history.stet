@@ -2,7 +2,7 @@
 import ./key { Epoch, Key }
 import ./node { Device }
 import ./notebook { Notebook }
-import ./plan
+import ./plan { Delivery }
 
 // `saved` is what was stored for one notebook after each change in turn. `State.rules` has every
 // route prove just this of each step.
@@ -68,6 +68,25 @@ pub proof fn a_remaining_device_catches_up(saved: [Notebook], device: Device, th
   }
 }
 
+// Each step of a catch-up was in the plan of the batch that made its key, so the app never has to
+// encrypt anything for a device that returns.
+pub proof fn a_catch_up_was_planned(
+  saved: [Notebook],
+  device: Device,
+  since: Epoch,
+  step: Delivery,
+  then: Int,
+  now: Int,
+) {
+  require is_history(saved), 0 <= then <= now < saved.size
+  require plan.catch_up(saved[now].tree, device, since) is some(found) and found.steps.has(step)
+  require saved[then].tree.epoch == step.key.epoch > 0
+
+  claim plan.deliveries(saved[then].tree, step.key.epoch - 1).has(step)
+
+  was_always_due(saved, step, then, now)
+}
+
 // If a key from the epoch of `then` or before is still in use, it has had the same holders ever
 // since. So a device that joined later holds no old key.
 pub proof fn holders_never_change(
@@ -112,6 +131,19 @@ proof fn removal_waits_for_its_batch(
   if then < now {
     removal_waits_for_its_batch(saved, device, label, then, now - 1)
   }
+}
+
+// A delivery that's due now has been ever since its key was made.
+proof fn was_always_due(saved: [Notebook], step: Delivery, then: Int, now: Int) {
+  require is_history(saved), 0 <= then <= now < saved.size
+  decreases now
+
+  claim saved[then].tree.epoch <= saved[now].tree.epoch
+  claim if plan.is_due(step, saved[now].tree) and step.key.epoch <= saved[then].tree.epoch {
+    plan.is_due(step, saved[then].tree)
+  }
+
+  if then < now { was_always_due(saved, step, then, now - 1) }
 }
 
 // A device that stays has the same own key throughout.

@@ -43,6 +43,7 @@ pub fn KeyTree.after_batch(self, leaving: Set<Device>, joining: [Device]) -> Key
   claim if @is_sound() { result.follows(self, leaving) }
   claim if @is_sound() and @can_admit(leaving, joining) { result.is_sound() }
   claim result.keeps_own_keys(self, leaving)
+  claim result.keeps_sides(self)
   claim result.epoch == @epoch + 1
   claim result.size() == @size() - (@top?.leaves_in(leaving) else 0) + joining.size
 
@@ -126,6 +127,16 @@ pub spec fn KeyTree.follows(self, before: KeyTree, leaving: Set<Device>) -> Bool
 pub spec fn KeyTree.keeps_own_keys(self, before: KeyTree, leaving: Set<Device>) -> Bool {
   every device: Device, label: Key {
     if before.is_own_key(device, label) and not leaving.has(device) { @is_own_key(device, label) }
+  }
+}
+
+// A key that's kept has the same keys directly below it. It's only ever delivered under those, by
+// the batch that made it.
+pub spec fn KeyTree.keeps_sides(self, before: KeyTree) -> Bool {
+  every label: Key, side: Key {
+    if label.epoch <= before.epoch and node.has_side(@top, label, side) {
+      node.has_side(before.top, label, side)
+    }
   }
 }
 

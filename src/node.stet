@@ -267,6 +267,16 @@ pub spec fn Node.has_branch(self, key: Key) -> Bool {
   branch.key == key or branch.taller.has_branch(key) or branch.shorter.has_branch(key)
 }
 
+// Whether a branch has this key, and has the key `side` directly below it.
+pub spec fn Node.has_side(self, key: Key, side: Key) -> Bool {
+  claim if result { key.epoch <= @key().epoch }
+
+  :branch(branch) = self else return false
+  (branch.key == key and (branch.taller.key() == side or branch.shorter.key() == side))
+    or branch.taller.has_side(key, side)
+    or branch.shorter.has_side(key, side)
+}
+
 pub spec fn Node.leaves_of(self, device: Device) -> Int {
   claim result >= 0 and (result > 0) == @includes(device)
 
@@ -347,6 +357,10 @@ pub spec fn has_leaf(tree: Node?, device: Device, key: Key) -> Bool {
   tree is some(top) and top.has_leaf(device, key)
 }
 
+pub spec fn has_side(tree: Node?, key: Key, side: Key) -> Bool {
+  tree is some(top) and top.has_side(key, side)
+}
+
 pub spec fn copies_of(tree: Node?, key: Key) -> Int { tree?.copies_of(key) else 0 }
 
 pub spec fn has_node(tree: Node?, key: Key, device: Device, is_holder: Bool) -> Bool {
@@ -354,7 +368,7 @@ pub spec fn has_node(tree: Node?, key: Key, device: Device, is_holder: Bool) -> 
 }
 
 // Each node of `tree` either has a key that the maker handed out between `before` and `after`, or
-// is one of `a`'s or `b`'s, with the same devices below it. No key is used twice.
+// is one of `a`'s or `b`'s, with the same sides and devices below it. No key is used twice.
 pub spec fn is_made_from(
   tree: Node?,
   a: Node?,
@@ -372,6 +386,11 @@ pub spec fn is_made_from(
     and every key: Key, device: Device, is_holder: Bool {
       if key.epoch < after.epoch and has_node(tree, key, device, is_holder) {
         has_node(a, key, device, is_holder) or has_node(b, key, device, is_holder)
+      }
+    }
+    and every key: Key, side: Key {
+      if key.epoch < after.epoch and has_side(tree, key, side) {
+        has_side(a, key, side) or has_side(b, key, side)
       }
     }
 }

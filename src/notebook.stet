@@ -67,7 +67,7 @@ pub fn Notebook.has_queued_changes(self) -> Bool {
 // Runs everything that's queued as one batch.
 pub fn Notebook.after_batch(self) -> Notebook {
   claim if @is_sound() { result.is_sound() and result.tree.follows(@tree, @leaving) }
-  claim result.tree.keeps_own_keys(@tree, @leaving)
+  claim result.tree.keeps_own_keys(@tree, @leaving) and result.tree.keeps_sides(@tree)
   claim result.tree.makes_few_keys(@tree, @leaving, @joining.size)
   claim result.leaving.is_empty() and result.joining.is_empty()
 
@@ -143,6 +143,7 @@ pub spec fn Notebook.may_replace(self, before: Notebook) -> Bool {
 pub spec fn Notebook.is_batch_of(self, before: Notebook) -> Bool {
   @tree.follows(before.tree, before.leaving)
     and @tree.keeps_own_keys(before.tree, before.leaving)
+    and @tree.keeps_sides(before.tree)
     and @tree.makes_few_keys(before.tree, before.leaving, before.joining.size)
     and @leaving.is_empty()
     and @joining.is_empty()

@@ -19,6 +19,10 @@ pub fn deliveries(tree: KeyTree, since: Epoch) -> List<Delivery> {
     every device: Device { reaches(result, tree, device, since) }
   }
 
+  claim every step: Delivery {
+    result.has(step) == (is_due(step, tree) and step.key.epoch > since)
+  }
+
   // It delivers every newer key but the devices' own.
   claim every label: Key {
     result.any(step => step.key == label) == (tree.is_shared_key(label) and label.epoch > since)
@@ -38,6 +42,10 @@ pub fn deliveries(tree: KeyTree, since: Epoch) -> List<Delivery> {
 fn deliveries_below(top: Node, since: Epoch) -> List<Delivery> {
   claim result.size == 2 * top.branches_after(since)
   claim every step in result { is_edge(step, top) and step.key.epoch > since }
+  claim every step: Delivery {
+    result.has(step) == (top.has_side(step.key, step.under) and step.key.epoch > since)
+  }
+
   claim every label: Key {
     result.any(step => step.key == label) == (top.has_branch(label) and label.epoch > since)
   }
@@ -83,6 +91,10 @@ pub fn catch_up(tree: KeyTree, device: Device, since: Epoch) -> CatchUp? {
     }
   }
 
+  claim if result is some(found) {
+    every step in found.steps { is_due(step, tree) }
+  }
+
   top = try tree.top
   proof node.holds_or_lacks(top)
   var found = try climb(top, device, since)
@@ -99,6 +111,10 @@ fn climb(top: Node, device: Device, since: Epoch) -> CatchUp? {
       and every step in found.steps {
         is_edge(step, top) and step.key.epoch > since and top.has_node(step.under, device, true)
       }
+  }
+
+  claim if result is some(found) {
+    every step in found.steps { top.has_side(step.key, step.under) }
   }
 
   match top {
@@ -140,6 +156,13 @@ pub spec fn is_safe(step: Delivery, tree: KeyTree, since: Epoch) -> Bool {
     and every device: Device {
       if tree.gives(device, step.under) { tree.gives(device, step.key) }
     }
+}
+
+// The step delivers a branch's key under one of its sides, or the notebook key under the top one.
+pub spec fn is_due(step: Delivery, tree: KeyTree) -> Bool {
+  top = tree.top else return false
+  top.has_side(step.key, step.under)
+    or (step.key.epoch == tree.epoch and step.key.serial == 0 and step.under == top.key())
 }
 
 // Whether someone who has `from`, and goes through the steps once in order, ends up with `to`.
