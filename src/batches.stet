@@ -18,7 +18,7 @@ import ./state { database, State }
 pub fn add_routes(edit router: http.Router<Text>) {
   router.write("POST /notebooks/:id/batches", run_batch)
 
-  // This has room to replace every device of a full notebook at once.
+  // This has room to replace every device of a full notebook at once, unless the names are escaped.
   router.with(http.Options { max_body: 2 << 20 }, group => {
     group.write("POST /notebooks/:id/queue", queue)
   })
