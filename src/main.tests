@@ -384,6 +384,35 @@ test "a retried batch doesn't deliver under the key of a device that has since b
   })
 }
 
+test "a batch whose body or query can't be followed isn't run" {
+  with_server(() => {
+    ann = sign_up("ann")
+    path = notebook_of_four(ann)
+    _ = queue(ann, path, join: ["e"])
+
+    removal = ann.post("{path}/batches", `{"remove":["a"]}`)
+    expect removal.status() == 400 and removal.text_at("error") == "unknown_name"
+    expect removal.text_at("field") == "remove"
+
+    not_objects: List<Text> = ["[", "[]", "null", "1", " "]
+    not_epochs: List<Text> = ["-1", `"1"`, "1.5", "null", "true", "[1]"]
+    for body in not_objects + not_epochs.map(since => `{"since":` + since + "}") {
+      refused = ann.post("{path}/batches", body)
+      expect refused.status() == 400 and refused.text_at("error") == "bad_request"
+    }
+
+    for query in ["since=1", "since=", "since", "since=x", "a=b&%73ince=1", "since=1&since=1"] {
+      for body in ["", `{"since":1}`] {
+        refused = ann.post("{path}/batches?{query}", body)
+        expect refused.status() == 400 and refused.text_at("error") == "bad_request"
+      }
+    }
+
+    expect ann.get(path).int_at("epoch") == 1
+    expect ann.post("{path}/batches", `{}`).text_at("plan.device_keys.0.device") == "e"
+  })
+}
+
 // The store keeps a small reserve of the disk, which only some changes may use.
 fn set_free_bytes(count: Int) {
   main_host().edit_disk(disk => { disk.free_bytes = count })
