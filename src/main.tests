@@ -5,7 +5,8 @@ import tasks
 import server/access_test { Customer }
 import server/request_search
 import server/scenarios {
-  Call, Reply, TestClient, anonymous, as_user, day, kill, main_host, power_loss, start, wait,
+  Call, Reply, TestClient, anonymous, as_user, day, kill, main_host, power_loss, served_routes,
+  start, wait,
 }
 import server/two_worlds
 import ./app_model { App }
@@ -501,6 +502,53 @@ test "a request writes to the disk just when it changes the notebook" (seed: Int
       _ = if rng.below(8) == 0 { run_batch(ann, path) } else { queue(ann, path, remove, join) }
       expect (disk_writes() > writes) == (all_that_shows(ann, path) != shown)
     }
+  })
+}
+
+const sample_fields: List<(Text, Text)> = [
+  ("name", `"Trips"`),
+  ("remove", `["a"]`),
+  ("join", `["f"]`),
+  ("since", "1"),
+  ("epoch", "1"),
+]
+
+table fields_taken_by(route: Str) -> List<Text> {
+  "POST /notebooks"             => ["name"]
+  "POST /notebooks/:id/queue"   => ["remove", "join"]
+  "POST /notebooks/:id/batches" => ["since"]
+  else                          => []
+}
+
+// Bodies that a route can't follow in full. Most are right but for one field.
+fn bodies_unfit_for(route: Str) -> List<Text> {
+  taken = fields_taken_by(route)
+  fitting = sample_fields.filter(((name, _)) => taken.has(name))
+  strays = sample_fields.filter(((name, _)) => not taken.has(name))
+  with_stray = strays.map(stray => {
+    "\{{(fitting + [stray]).map(((name, value)) => "\"{name}\":{value}").join(",")}}"
+  })
+
+  with_stray + ["[", `["a"]`, "remove=a"]
+}
+
+// This finds each route by itself.
+test "no route changes a notebook for a body that it can't follow in full" {
+  with_server(() => {
+    ann = sign_up("ann")
+    var careless = Set<Text>()
+    for (method, pattern) in served_routes() {
+      if method == "GET" or not pattern.starts_with("/notebooks") { continue }
+      for body in bodies_unfit_for("{method} {pattern}") {
+        path = notebook_of_four(ann)
+        _ = queue(ann, path, join: ["e"])
+        writes = disk_writes()
+        reply = ann.call(method, pattern.replace("/notebooks/:id", path), body)
+        if reply.status() != 400 or disk_writes() > writes { careless.add("{method} {pattern}") }
+      }
+    }
+
+    expect careless.keys() == []
   })
 }
 
