@@ -24,6 +24,8 @@ None.
 - A request gets 409, and queues nothing, if it removes a stranger (`not_a_member`), joins a device that's staying or already queued (`already_a_member`), or would overfill the notebook (`too_many_devices`).
 - A queue request's body may be 2 MiB, and any other 64 KiB. A larger one gets 413, so thousands of long names that JSON escapes may need several requests.
 - Device names are compared byte for byte, and a removed device's name may be used again.
+- A route that changes a notebook, even one that deletes it, refuses a body with a field that it doesn't take (400 `unknown_name`), or one that isn't a JSON object (400 `bad_request`). A batch and a deletion may also have no body. These 400s come before 404.
+- A batch gets 400 `bad_request` if its body's `since` isn't a whole number from 0 up, or if its query has a `since`, even an empty one.
 - A batch with an empty queue gets 409 `nothing_queued`. Every other batch replaces the notebook key.
 - The last device may be removed. The notebook key is then null until another joins.
 - Rebalancing may also retire keys that no removed device knew.

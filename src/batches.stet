@@ -7,7 +7,7 @@ import server/saved_state { Tx }
 import server/verbs { Verbs }
 import ./access
 import ./instructions { Plan }
-import ./key { Key }
+import ./key { Epoch, Key }
 import ./key_tree { KeyTree }
 import ./node { Device }
 import ./notebook { Notebook, Refusal }
@@ -91,7 +91,27 @@ fn refused(refusal: Refusal) -> error.Error {
 
 data BatchReply is Json { removed: List<Device>, retired_keys: List<Text>, plan: Plan }
 
-fn run_batch(caller: SignedIn<Text>, request: Request, id: Str) -> Response {
+// `since` is the last epoch that the app carried out.
+data BatchBody { since: Epoch? }
+BatchBody is Json { null_is_none = false }
+
+// This is only read to be refused, even if it's empty.
+data BatchQuery is http.Query { since: Text?? }
+
+fn run_batch(
+  caller: SignedIn<Text>,
+  request: Request,
+  id: Str,
+  query: BatchQuery,
+  sent: http.Body,
+  body: http.Later<BatchBody>,
+) -> Response {
+  if query.since is not none {
+    fail error.with_field(error.bad_request("belongs in the body, not in the query"), "since")
+  }
+
+  if not sent.bytes.is_empty() { _ = body.read() }
+
   response = database.write(request, caller, (state, tx) => {
     http.json_of(200, save_batch(edit state, edit tx, id))
   })

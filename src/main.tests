@@ -63,6 +63,7 @@ test "notebooks are listed in pages, shown and deleted" {
     expect ann.delete("/notebooks/{recipes}").status() == 404
     expect ann.get("/notebooks/{recipes}").status() == 404
     expect ann.get("/notebooks").int_at("notebooks.size") == 1
+    expect ann.call("DELETE", "/notebooks/{second.text_at("notebooks.0.id")}", `{}`).status() == 204
   })
 }
 
@@ -113,7 +114,13 @@ test "a refused request says which device was wrong, and queues nothing" {
   })
 }
 
-fn run_batch(client: TestClient, path: Str) -> Reply { client.post("{path}/batches", "") }
+fn batch_json(since: Int?) -> Text {
+  if since is some(epoch) { json.object().put("since", epoch).finish() } else { "" }
+}
+
+fn run_batch(client: TestClient, path: Str, since: Int? = none) -> Reply {
+  client.post("{path}/batches", batch_json(since))
+}
 
 // Makes a notebook that's at epoch 1. The own keys of a, b, c and d are k1.1, k1.2, k1.4 and k1.5.
 // Above a and b is k1.3, above c and d is k1.6, and above those is k1.7.
@@ -556,7 +563,7 @@ fn set_up_customer(name: Str) -> Customer {
   (owner, spare) = (sign_up(name), log_in(name))
   path = "/notebooks/{create_notebook(owner, "{name}'s recipes").text_at("id")}"
   _ = queue(owner, path, join: ["{name}-phone", "{name}-laptop", "{name}-tablet"])
-  _ = run_batch(owner, path)
+  _ = run_batch(owner, path, since: 0)
   _ = queue(owner, path, remove: ["{name}-tablet"], join: ["{name}-watch"])
   _ = owner.get("{path}/catch-up?device={name}-phone&since=0")
   Customer { people: [owner], leavers: [(spare, spare.new_request("POST", "/logout", ""))] }

@@ -89,7 +89,18 @@ fn show_devices(caller: SignedIn<Text>, request: Request, id: Str) -> Devices {
   })
 }
 
-fn delete(caller: SignedIn<Text>, request: Request, id: Str) -> Response {
+data NoFields is Json {}
+
+fn delete(
+  caller: SignedIn<Text>,
+  request: Request,
+  id: Str,
+  sent: http.Body,
+  body: http.Later<NoFields>,
+) -> Response {
+  // A body such as {"remove":["a"]} asks for something else, so it's refused.
+  if not sent.bytes.is_empty() { _ = body.read() }
+
   database.write(request, caller, (state, tx) => {
     viewer = access.writer_for(tx)
     _ = access.notebook(state, viewer, id)  // This fails unless the viewer has such a notebook.
