@@ -392,6 +392,44 @@ test "a retried batch doesn't deliver under the key of a device that has since b
   })
 }
 
+// A copy of the server's files.
+data Backup { files: Map<Text, List<u8>> }
+
+fn take_backup() -> Backup {
+  Backup { files: main_host().edit_disk(disk => copy disk.files) }
+}
+
+fn restore(backup: Backup) {
+  kill()
+  main_host().edit_disk(disk => { disk.files = backup.files })
+  start([])
+}
+
+test "after a restore that lost a batch, the next one is refused" {
+  with_server(() => {
+    ann = sign_up("ann")
+    path = notebook_of_four(ann)
+    backup = take_backup()
+    _ = queue(ann, path, remove: ["a"])
+    expect run_batch(ann, path).json_at("removed") == `["a"]`
+
+    restore(backup)
+    _ = queue(ann, path, remove: ["d"])
+    refused = run_batch(ann, path, since: 2)
+    expect not refused.contains(`"under":"k1.3"`)  // a knew that key.
+    expect refused.status() == 409 and refused.text_at("error") == "wrong_epoch"
+    expect refused.text_at("field") == "since" and refused.text_at("message").contains("epoch 1")
+
+    shown = ann.get(path)
+    expect shown.int_at("epoch") == 1 and shown.text_at("notebook_key") == "k1.0"
+    expect shown.int_at("device_count") == 4 and shown.int_at("queued_removals") == 1
+
+    kill()
+    start([])
+    expect ann.get(path).body == shown.body
+  })
+}
+
 test "a batch whose body or query can't be followed isn't run" {
   with_server(() => {
     ann = sign_up("ann")
