@@ -53,7 +53,11 @@ pub fn App.queue(edit self, remove: [Text], join: [Text]) -> Text? {
 
 pub fn App.has_heard_of(self, device: Text) -> Bool { @members.has(device) or @joining.has(device) }
 
-pub fn App.has_queued_changes(self) -> Bool { @leaving.size + @joining.size > 0 }
+// The code that a batch should be refused with, if any.
+pub fn App.batch_refusal(self, since: Int?) -> Text? {
+  if since is some(named) and named != @epoch { return "wrong_epoch" }
+  if @leaving.size + @joining.size > 0 { none } else { "nothing_queued" }
+}
 
 fn after_following(known: Set<Text>, steps: [Step]) -> Set<Text> {
   var learned = copy known

@@ -110,10 +110,9 @@ fn run_batch(
     fail error.with_field(error.bad_request("belongs in the body, not in the query"), "since")
   }
 
-  if not sent.bytes.is_empty() { _ = body.read() }
-
+  since = if sent.bytes.is_empty() { none } else { body.read().since }
   response = database.write(request, caller, (state, tx) => {
-    http.json_of(200, save_batch(edit state, edit tx, id))
+    http.json_of(200, save_batch(edit state, edit tx, id, since))
   })
 
   // A retry is given the stored reply, whose keys may since have been retired by a removal.
@@ -133,17 +132,26 @@ fn is_from_latest_batch(stored: Response, viewer: access.Viewer, id: Str) -> Boo
   reply.plan.epoch == now.tree.epoch
 }
 
-fn save_batch(edit state: State, edit tx: Tx, id: Str) -> BatchReply {
+fn save_batch(edit state: State, edit tx: Tx, id: Str, since: Epoch?) -> BatchReply {
   // Just a batch that removes a device may use the room that's kept for when the server is full.
   claim if succeeds {
     (saved_state.Tx.allow_when_full called) == (result.removed.size > 0)
   }
 
-  // A batch is run whenever the caller's own notebook has something queued.
+  // A batch is run whenever the caller's own notebook has something queued, unless it names another
+  // epoch than the notebook's.
   claim if (old state).own_notebook(tx.user_id, id) is some(was) {
-    succeeds == (was.leaving.size + was.joining.size > 0)
+    succeeds
+      == (was.leaving.size + was.joining.size > 0 and (since is none or since == was.tree.epoch))
   }
 
+  // The app is never given a plan that skips an epoch, or one for an epoch that it has been
+  // through.
+  claim if succeeds and since is some(carried_out) {
+    result.plan.since == carried_out and result.plan.epoch == carried_out + 1
+  }
+
+  claim if fails { identical(state, old state) }
   claim state.notebooks.differs_only_at((old state).notebooks, (tx.user_id, id))
 
   // The reply describes the batch that has been put in the store.

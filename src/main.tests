@@ -250,11 +250,19 @@ fn queue_some(client: TestClient, path: Str, edit app: App, edit rng: random.Rng
   Accepted { call, reply: reply.body, epoch: app.epoch }
 }
 
-fn run_queued(client: TestClient, path: Str, edit app: App) -> Accepted? {
-  call = client.new_request("POST", "{path}/batches", "")
+fn draw_since(edit rng: random.Rng, epoch: Int) -> Int? {
+  match rng.below(5) {
+    0 | 1 => none
+    2 | 3 => epoch
+    else => rng.below(epoch + 3)
+  }
+}
+
+fn run_queued(client: TestClient, path: Str, edit app: App, since: Int?) -> Accepted? {
+  call = client.new_request("POST", "{path}/batches", batch_json(since))
   reply = call.send()
-  if not app.has_queued_changes() {
-    expect reply.text_at("error") == "nothing_queued"
+  if app.batch_refusal(since) is some(code) {
+    expect reply.status() == 409 and reply.text_at("error") == code
     return none
   }
 
@@ -295,7 +303,7 @@ test "an app that goes only by the replies keeps its devices in, and removed one
           none
         }
         1..=5 => queue_some(writer, path, edit app, edit rng)
-        else => run_queued(writer, path, edit app)
+        else => run_queued(writer, path, edit app, draw_since(edit rng, app.epoch))
       }
 
       if accepted is some(write) { writes.push(write) }
@@ -430,6 +438,49 @@ test "after a restore that lost a batch, the next one is refused" {
   })
 }
 
+fn labels_at(reply: Reply, path: Str) -> List<Text> { json.decode<List<Text>>(reply.json_at(path)) }
+
+test "whatever is restored, an app that sends `since` is given no label twice and no retired key" (
+  seed: Int,
+) {
+  with_server(() => {
+    ann = sign_up("ann")
+    path = new_notebook(ann)
+    var rng = random.new(seed), backups = List<(Backup, App)>()
+    var on_server = App()  // A restore takes this back, but not what the app remembers.
+    var carried_out = 0, made = Set<Text>(), retired = Set<Text>()
+    for _ in 0..30 {
+      _ = queue_some(ann, path, edit on_server, edit rng)
+      match rng.below(5) {
+        0 | 1 => backups.push((take_backup(), on_server))
+        2 => if rng.choice(backups.last_items(3)) is some((backup, as_it_was)) {
+          restore(backup)
+          on_server = as_it_was
+        }
+        else => {}
+      }
+
+      if rng.below(2) == 0 { continue }
+      reply = run_batch(ann, path, since: carried_out)
+      if reply.status() == 200 {
+        for label in labels_at(reply, "plan.new_keys") { expect made.add(label) }
+        retired.extend(labels_at(reply, "retired_keys"))
+        for label in retired { expect not reply.contains("\"under\":\"{label}\"") }
+      }
+
+      match on_server.batch_refusal(carried_out) {
+        some(code) => expect reply.text_at("error") == code
+        none => {
+          on_server.carry_out(reply.body)
+          carried_out += 1
+        }
+      }
+
+      on_server.expect_devices(ann.get("{path}/devices").body)
+    }
+  })
+}
+
 test "a batch whose body or query can't be followed isn't run" {
   with_server(() => {
     ann = sign_up("ann")
@@ -544,7 +595,13 @@ test "a request writes to the disk just when it changes the notebook" (seed: Int
       (writes, shown) = (disk_writes(), all_that_shows(ann, path))
       remove = devices.filter(_ => rng.below(4) == 0)
       join = devices.filter(_ => rng.below(5) == 0)
-      _ = if rng.below(8) == 0 { run_batch(ann, path) } else { queue(ann, path, remove, join) }
+      since = draw_since(edit rng, ann.get(path).int_at("epoch"))
+      _ = if rng.below(6) == 0 {
+        run_batch(ann, path, since)
+      } else {
+        queue(ann, path, remove, join)
+      }
+
       expect (disk_writes() > writes) == (all_that_shows(ann, path) != shown)
     }
   })
