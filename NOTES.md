@@ -4,7 +4,7 @@
 None.
 
 ## Rules that must always hold
-1. No new key is ever delivered under a key that a removed device knew.
+1. No new key is ever delivered under a key that a removed device knew. Across a restore from a backup, this has the limits that README.md gives.
 2. Removing a device replaces every key that it knew, and none of them ever comes back.
 3. Every remaining device can reach the current notebook key by following its instructions in order, however long it was offline.
 4. A key shared by several removed devices is replaced only once per batch, and a batch replaces little more of the tree than its changes call for.
@@ -12,7 +12,9 @@ None.
 6. A join or a removal that was acknowledged is never lost, and never done twice.
 7. Nobody sees or changes another account's notebooks.
 8. A new device gets no key from before it joined, so joins replace keys too.
-9. While sign-up is closed, no account is made.
+9. A batch that names an epoch runs only from that epoch, even when several callers send it at once.
+10. A refused batch changes nothing.
+11. While sign-up is closed, no account is made.
 
 ## Other rules that a user would notice
 - The caller is the app's own backend, with one account that owns its notebooks. Devices have no accounts, and the app passes their instructions on.
@@ -26,11 +28,12 @@ None.
 - Device names are compared byte for byte, and a removed device's name may be used again.
 - A route that changes a notebook, even one that deletes it, refuses a body with a field that it doesn't take (400 `unknown_name`), or one that isn't a JSON object (400 `bad_request`). A batch and a deletion may also have no body. These 400s come before 404.
 - A batch gets 400 `bad_request` if its body's `since` isn't a whole number from 0 up, or if its query has a `since`, even an empty one.
+- `wrong_epoch` comes after 404, and before `nothing_queued`. A repeat under an idempotency key isn't checked against the epoch again.
 - A batch with an empty queue gets 409 `nothing_queued`. Every other batch replaces the notebook key.
 - The last device may be removed. The notebook key is then null until another joins.
 - Rebalancing may also retire keys that no removed device knew.
 - Catch-up gives 409 `leaving` once a device's removal is queued, and 404 `not_a_member` before its join has run or after its removal has.
-- A `since` that's later than the notebook's epoch gets 409 `future_epoch`.
+- A plan or a catch-up whose `since` is later than the notebook's epoch gets 409 `future_epoch`.
 - A label means something only within its notebook, and the numbers in labels have gaps.
 - Past batches aren't kept. A repeat under an idempotency key gets the first reply for a day, so the epoch, key and counts in it may be old.
 - A repeat of a batch gets 409 `already_done` once a later batch has run or the notebook is deleted, so that it never delivers under a retired key. So does a repeat whose reply wasn't kept: one of over about 1 MB, or of over 2,000 bytes if memory was half full. `plan?since=` then has what's still worth doing, but not `removed` or `retired_keys`.

@@ -164,6 +164,11 @@ fn save_batch(edit state: State, edit tx: Tx, id: Str, since: Epoch?) -> BatchRe
 
   viewer = access.writer_for(tx)
   before = access.notebook(state, viewer, id)
+  if since is some(carried_out) and carried_out != before.tree.epoch {
+    wrong = error.conflict("the notebook is at epoch {before.tree.epoch}", code: "wrong_epoch")
+    fail error.with_field(wrong, "since")
+  }
+
   if not before.has_queued_changes() {
     fail error.conflict("No join or removal is queued.", code: "nothing_queued")
   }
