@@ -122,6 +122,8 @@ fn run_batch(client: TestClient, path: Str, since: Int? = none) -> Reply {
   client.post("{path}/batches", batch_json(since))
 }
 
+fn texts_at(reply: Reply, path: Str) -> List<Text> { json.decode<List<Text>>(reply.json_at(path)) }
+
 // Makes a notebook that's at epoch 1. The own keys of a, b, c and d are k1.1, k1.2, k1.4 and k1.5.
 // Above a and b is k1.3, above c and d is k1.6, and above those is k1.7.
 fn notebook_of_four(client: TestClient) -> Text {
@@ -400,6 +402,93 @@ test "a retried batch doesn't deliver under the key of a device that has since b
   })
 }
 
+test "a batch that names the notebook's epoch runs just as one that names none" {
+  with_server(() => {
+    ann = sign_up("ann")
+    (path, twin) = (notebook_of_four(ann), notebook_of_four(ann))
+    _ = queue(ann, path, remove: ["a"])
+    _ = queue(ann, twin, remove: ["a"])
+
+    batch = run_batch(ann, path, since: 1)
+    expect batch.status() == 200 and batch.body == run_batch(ann, twin).body
+    expect batch.json_at("retired_keys") == `["k1.1","k1.3","k1.7","k1.0"]`
+    expect batch.json_at("plan.new_keys") == `["k2.1","k2.0"]`
+  })
+}
+
+test "a wrong epoch is refused after an unknown notebook, and before an empty queue" {
+  with_server(() => {
+    ann = sign_up("ann")
+    path = notebook_of_four(ann)
+    for since in [0, 2, Int.max_value()] {
+      refused = run_batch(ann, path, since)
+      expect refused.status() == 409
+      expect refused.body
+        == `{"error":"wrong_epoch","message":"since: the notebook is at epoch 1","field":"since"}`
+    }
+
+    empty = run_batch(ann, path, since: 1)
+    expect empty.status() == 409 and empty.text_at("error") == "nothing_queued"
+    expect run_batch(sign_up("bo"), path, since: 0).status() == 404
+  })
+}
+
+test "a retry gets the first reply, although the first try has moved the epoch on" {
+  with_server(() => {
+    ann = sign_up("ann")
+    path = notebook_of_four(ann)
+    retrier = ann.with_header("idempotency-key", "r")
+    _ = queue(ann, path, remove: ["a"])
+    expect run_batch(retrier, path, since: 0).text_at("error") == "wrong_epoch"
+    first = run_batch(retrier, path, since: 1)  // The refusal didn't use up the key.
+    _ = queue(ann, path, remove: ["b"])
+
+    retried = run_batch(retrier, path, since: 1)
+    expect retried.status() == 200 and retried.body == first.body
+    unkeyed = run_batch(ann, path, since: 1)
+    expect unkeyed.status() == 409 and unkeyed.text_at("error") == "wrong_epoch"
+    expect ann.get("{path}/devices").json_at("leaving") == `["b"]`
+
+    expect run_batch(ann, path, since: 2).status() == 200
+    expect run_batch(retrier, path, since: 1).text_at("error") == "already_done"
+  })
+}
+
+test "when callers send batches from the same epoch at once, just one runs, and no join is lost" {
+  with_server(() => {
+    ann = sign_up("ann")
+    path = notebook_of_four(ann)
+    devices = List.filled_by(8, i => "e{i}")
+    replies = simulate(only: [], () => tasks.map(devices, device => {
+      expect queue(ann, path, join: [device]).status() == 200
+      run_batch(ann, path, since: 1)
+    }))
+
+    expect replies.count(reply => reply.status() == 200) == 1
+    expect replies.count(reply => reply.status() == 409 and reply.contains("wrong_epoch")) == 7
+    expect ann.get(path).int_at("epoch") == 2
+    saved = ann.get("{path}/devices")
+    expect (texts_at(saved, "devices") + texts_at(saved, "joining")).sorted()
+      == ["a", "b", "c", "d"] + devices
+  })
+}
+
+test "whatever fails, a batch that's sent again from the same epoch doesn't run twice" {
+  with_server(() => {
+    ann = sign_up("ann")
+    path = notebook_of_four(ann)
+    _ = queue(ann, path, remove: ["a"])
+    first = simulate(() => run_batch(ann, path, since: 1))
+    _ = queue(ann, path, join: ["e"])
+
+    again = run_batch(ann, path, since: 1)
+    if first.end is :status(200) { expect again.text_at("error") == "wrong_epoch" }
+    if first.end is :status(507) { expect again.status() == 200 }
+    expect ann.get(path).int_at("epoch") == 2
+    expect ann.get(path).int_at("queued_joins") == if again.status() == 200 { 0 } else { 1 }
+  })
+}
+
 // A copy of the server's files.
 data Backup { files: Map<Text, List<u8>> }
 
@@ -438,8 +527,6 @@ test "after a restore that lost a batch, the next one is refused" {
   })
 }
 
-fn labels_at(reply: Reply, path: Str) -> List<Text> { json.decode<List<Text>>(reply.json_at(path)) }
-
 test "whatever is restored, an app that sends `since` is given no label twice and no retired key" (
   seed: Int,
 ) {
@@ -463,8 +550,8 @@ test "whatever is restored, an app that sends `since` is given no label twice an
       if rng.below(2) == 0 { continue }
       reply = run_batch(ann, path, since: carried_out)
       if reply.status() == 200 {
-        for label in labels_at(reply, "plan.new_keys") { expect made.add(label) }
-        retired.extend(labels_at(reply, "retired_keys"))
+        for label in texts_at(reply, "plan.new_keys") { expect made.add(label) }
+        retired.extend(texts_at(reply, "retired_keys"))
         for label in retired { expect not reply.contains("\"under\":\"{label}\"") }
       }
 
@@ -560,6 +647,25 @@ test "once the reserve has run out, a removal is refused and not lost, and works
     wait(1m)
     expect queue(ann, path, remove: devices[19..20]).status() == 200
     expect run_batch(ann, path).int_at("removed.size") == accepted + 1
+  })
+}
+
+test "a batch that's refused for lack of room changes nothing, and runs later from the same epoch" {
+  with_server(() => {
+    ann = sign_up("ann")
+    (path, devices) = notebook_of_hundreds(ann)
+    set_free_bytes(0)
+    for device in devices[..20] { _ = queue(ann, path, remove: [device]) }
+
+    shown = all_that_shows(ann, path)
+    expect run_batch(ann, path, since: 1).status() == 507
+    expect all_that_shows(ann, path) == shown
+
+    set_free_bytes(1 << 30)
+    kill()
+    start([])
+    expect all_that_shows(ann, path) == shown
+    expect run_batch(ann, path, since: 1).text_at("removed.0") == devices[0]
   })
 }
 

@@ -9,8 +9,9 @@ import web
 data Login is Json { name: Text, password: Text }
 data Joined is Json { token: Text }
 data NewNotebook is Json { name: Text }
-data Notebook is Json { id: Text, device_count: Int }
+data Notebook is Json { id: Text, epoch: Int, device_count: Int }
 data Changes is Json { remove: List<Text>, join: List<Text> }
+data Since is Json { since: Int }
 data Step is Json { key: Text, under: Text }
 data Plan is Json { notebook_key: Text, new_keys: List<Text>, deliveries: List<Step> }
 data Batch is Json { removed: List<Text>, retired_keys: List<Text>, plan: Plan }
@@ -44,8 +45,8 @@ fn full_house(prefix: Str) -> List<Text> {
 }
 
 fn run_batch(api: web.Client, id: Str, remove: [Text], join: [Text]) -> Batch {
-  _ = api.post_json<Notebook>("/notebooks/{id}/queue", json.encode(Changes { remove, join }))
-  api.post_json<Batch>("/notebooks/{id}/batches", "\{}")
+  queued = api.post_json<Notebook>("/notebooks/{id}/queue", json.encode(Changes { remove, join }))
+  api.post_json<Batch>("/notebooks/{id}/batches", json.encode(Since { since: queued.epoch }))
 }
 
 fn status_of_joining(api: web.Client, id: Str, join: [Text]) -> u16? {
