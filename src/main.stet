@@ -22,6 +22,9 @@ import ./state { database }
 // follow a row once that's been read.
 claim never uses private_rows.read_as except [access.viewer_for, access.writer_for]
 
+// An account is made only while sign-up is open. package.stet rules out the other ways to make one.
+claim before members.sign_up_by_name(_, _) { accounts.is_sign_up_open returned true }
+
 fn add_routes(edit router: http.Router<Text>) {
   accounts.add_routes(edit router)
   notebooks.add_routes(edit router)
@@ -39,6 +42,7 @@ fn main() {
   system.private_file_modes()  // so that this machine's other users can't read what it saves
   host = settings.host("HOST") else "127.0.0.1"
   port = settings.port("PORT") else 8080
+  sign_up = accounts.read_sign_up_setting()
 
   http_config = http.Config {
     max_body: 65_536,
@@ -47,7 +51,7 @@ fn main() {
 
   // Check the settings first, since opening the data may upgrade it, and that can't be undone.
   http_config.validate(host)
-  with saved_state.Store = database.open() {
+  with saved_state.Store = database.open(), settings.Given = settings.give(sign_up) {
     cores.each(config.core_count(port), _ => {
       http.serve(
         host,

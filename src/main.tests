@@ -5,8 +5,8 @@ import tasks
 import server/access_test { Customer }
 import server/request_search
 import server/scenarios {
-  Call, Reply, TestClient, anonymous, as_user, day, kill, main_host, power_loss, served_routes,
-  start, wait,
+  Call, Reply, TestClient, anonymous, as_user, day, kill, main_host, power_loss, run_command,
+  served_routes, start, wait,
 }
 import server/two_worlds
 import ./app_model { App }
@@ -15,14 +15,13 @@ with scenarios
 
 fn with_server(scenario: fn()) { scenarios.run(main, scenario) }
 
-fn sign_up(name: Str) -> TestClient {
-  as_user(name).with_login(anonymous().post("/join", "name={name}&password={name}+password", :form))
+fn send_login(path: Str, name: Str) -> Reply {
+  anonymous().post(path, "name={name}&password={name}+password", :form)
 }
 
-fn log_in(name: Str) -> TestClient {
-  as_user(name)
-    .with_login(anonymous().post("/login", "name={name}&password={name}+password", :form))
-}
+fn sign_up(name: Str) -> TestClient { as_user(name).with_login(send_login("/join", name)) }
+
+fn log_in(name: Str) -> TestClient { as_user(name).with_login(send_login("/login", name)) }
 
 fn create_notebook(client: TestClient, name: Str) -> Reply {
   client.post("/notebooks", json.object().put("name", name).finish())
@@ -798,5 +797,43 @@ test "an old session needs the password to delete the account" {
     wait(day)
     expect ann.delete("/me").status() == 403
     expect ann.call("DELETE", "/me", `{"password":"ann password"}`).status() == 204
+  })
+}
+
+test "while sign-up is closed, nobody can join, and existing accounts work as before" {
+  with_server(() => {
+    ann = sign_up("ann")
+    path = notebook_of_four(ann)
+
+    start(["SIGN_UP=closed"])
+    writes = disk_writes()
+    tries = [
+      send_login("/join", "eve"),
+      send_login("/join", "ann"),
+      anonymous().post("/join", "["),
+      ann.post("/join", `{"name":"eve","password":"eve password"}`),
+    ]
+
+    for reply in tries {
+      expect reply.status() == 403 and reply.text_at("error") == "sign_up_closed"
+    }
+
+    expect disk_writes() == writes
+    expect queue(ann, path, remove: ["a"]).status() == 200
+    expect run_batch(log_in("ann"), path, since: 1).status() == 200
+
+    start(["SIGN_UP=open"])
+    expect send_login("/login", "eve").status() == 401
+    expect create_notebook(sign_up("eve"), "Recipes").status() == 201
+  })
+}
+
+test "any other value of SIGN_UP stops the server before it opens its data" {
+  value = each("close", "", "Closed", "OPEN", " open", "closed ", "true")
+  scenarios.run(main, autostart: false, () => {
+    writes = disk_writes()
+    ended = run_command("SIGN_UP='{value}' DATA=fresh")
+    expect ended.exit_code == 2 and ended.stderr.contains("SIGN_UP")
+    expect disk_writes() == writes and not main_host().edit_disk(disk => disk.is_folder("fresh"))
   })
 }
