@@ -20,14 +20,14 @@ None.
 - The caller is the app's own backend, with one account that owns its notebooks. Devices have no accounts, and the app passes their instructions on.
 - A device is removed when its batch runs. Until then its keys still work, and `plan?since=` still delivers under them, so for a stolen device the app should run a batch at once.
 - Catch-up gives only the current notebook key, and skips those that the device missed. If the app leaves old notes locked under old notebook keys, it has to keep those keys in the notebook, or lock the notes again.
-- After a restore from a backup, a device that was removed since the backup is a member again. If the restore lost batches, the app moves to a new notebook.
+- A restore from a backup undoes all that was saved since, so a device that was removed in that time is a member again. If the restore lost batches, the app moves to a new notebook.
 - Within one request, removals are queued before joins. A device that's in both lists, or that joins while it's queued to leave, loses all of its keys and gets a new one of its own.
 - A queued removal can't be taken back, and asking for it again isn't an error. Removing a device that's queued to join cancels the join, even if it was going to leave and join again.
 - A request gets 409, and queues nothing, if it removes a stranger (`not_a_member`), joins a device that's staying or already queued (`already_a_member`), or would overfill the notebook (`too_many_devices`).
 - A queue request's body may be 2 MiB, and any other 64 KiB. A larger one gets 413, so thousands of long names that JSON escapes may need several requests.
 - Device names are compared byte for byte, and a removed device's name may be used again.
-- A route that changes a notebook, even one that deletes it, refuses a body with a field that it doesn't take (400 `unknown_name`), or one that isn't a JSON object (400 `bad_request`). A batch and a deletion may also have no body. These 400s come before 404.
-- A batch gets 400 `bad_request` if its body's `since` isn't a whole number from 0 up, or if its query has a `since`, even an empty one.
+- Each route under `/notebooks` that writes, even a deletion, refuses a body with a field that it doesn't take (400 `unknown_name`), or one that isn't a JSON object (400 `bad_request`). A batch and a deletion may also have no body. These 400s come before 404.
+- A batch gets 400 `bad_request` if its body's `since` isn't a whole number from 0 up, or if its query has a `since`, even an empty one. So does a `since` that has an exponent or is 2^63 or more. The rest of its query is ignored.
 - `wrong_epoch` comes after 404, and before `nothing_queued`. A repeat under an idempotency key isn't checked against the epoch again.
 - A batch with an empty queue gets 409 `nothing_queued`. Every other batch replaces the notebook key.
 - The last device may be removed. The notebook key is then null until another joins.
