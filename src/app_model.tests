@@ -16,10 +16,19 @@ data Plan is Json {
 
 data Batch is Json { removed: List<Text>, retired_keys: List<Text>, plan: Plan }
 data CatchUp is Json { epoch: Int, notebook_key: Text, device_key: Text, steps: List<Step> }
+
+data History is Json {
+  epoch: Int,
+  device_key: Text,
+  reads_from: Int,
+  steps: List<Step>,
+  next: Int?,
+}
+
 data Devices is Json { devices: List<Text>, leaving: List<Text>, joining: List<Text> }
 
 // `known` has all the keys that it knew, in each epoch since it joined.
-data Member { own_key: Text, known: Map<Int, Set<Text>> }
+data Member { own_key: Text, reads_from: Int, known: Map<Int, Set<Text>> }
 
 pub type App {
   pub readonly epoch: Int = 0,
@@ -27,6 +36,7 @@ pub type App {
   leaving: Set<Text> = Set(),
   joining: Set<Text> = Set(),
   notebook_key: Text? = none,
+  old_notebook_keys: List<Text> = [],
   made_in: Map<Text, Int> = Map(),  // the epoch of every key that was ever made
   in_use: Set<Text> = Set(),
   sent: Set<Step> = Set(),
@@ -98,7 +108,7 @@ pub fn App.carry_out(edit self, reply: Str) {
   }
 
   for each in plan.device_keys {
-    @members[each.device] = Member { own_key: each.key, known: Map() }
+    @members[each.device] = Member { own_key: each.key, reads_from: plan.epoch, known: Map() }
   }
 
   var held = Set<Text>()
@@ -113,6 +123,7 @@ pub fn App.carry_out(edit self, reply: Str) {
   // No key is made for nobody, or left in use with nobody to hold it.
   expect held.has_all(@in_use) and (plan.notebook_key is none) == @members.is_empty()
   expect plan.notebook_key is none or plan.new_keys.has(plan.notebook_key else "")
+  if @notebook_key is some(label) { @old_notebook_keys.push(label) }
   (@epoch, @notebook_key, @leaving, @joining) = (plan.epoch, plan.notebook_key, Set(), Set())
 }
 
@@ -145,7 +156,7 @@ pub fn App.expect_plan(self, since: Int, reply: Str) {
   for device in @members.keys() { @expect_to_catch_up(device, since, plan.deliveries) }
 }
 
-// The code that a device's catch-up should be refused with, if any.
+// The code that a device's catch-up or history should be refused with, if any.
 pub fn App.catch_up_refusal(self, device: Text) -> Text? {
   if @leaving.has(device) { return "leaving" }
   if @members.has(device) { none } else { "not_a_member" }
@@ -160,4 +171,18 @@ pub fn App.expect_catch_up(self, device: Text, since: Int, reply: Str) {
   // It's sent just the keys that it lacks.
   lacked = @known_at(device, @epoch).intersection(@in_use).difference(@known_at(device, since))
   expect found.steps.map(step => step.key).sorted() == lacked.keys().sorted()
+}
+
+pub fn App.expect_history(self, device: Text, since: Int, limit: Size, reply: Str) {
+  member = @members[device]
+  due = @old_notebook_keys.filter(
+    label => @made_in[label] > since and @made_in[label] >= member.reads_from
+  )
+  expect json.decode<History>(reply) == History {
+    epoch: @epoch,
+    device_key: member.own_key,
+    reads_from: member.reads_from,
+    steps: due.first_items(limit).map(label => Step { key: label, under: member.own_key }),
+    next: if due.size > limit { @made_in[due[limit - 1]] } else { none },
+  }
 }

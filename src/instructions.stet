@@ -8,12 +8,14 @@ import ./key { Epoch, Key }
 import ./key_tree { KeyTree }
 import ./node { Device }
 import ./notebook { Notebook }
+import ./old_keys { PageSize }
 import ./plan { Delivery }
 import ./state { database }
 
 pub fn add_routes(edit router: http.Router<Text>) {
   router.read("GET /notebooks/:id/plan", show_plan)
   router.read("GET /notebooks/:id/catch-up", show_catch_up)
+  router.read("GET /notebooks/:id/history", show_history)
 }
 
 pub data Step is Json { key: Text, under: Text }
@@ -96,6 +98,17 @@ fn check_has_happened(tree: KeyTree, since: Epoch) {
   }
 }
 
+// A device that's known to be lost mustn't be helped to more keys while its batch waits.
+fn check_is_not_leaving(notebook: Notebook, device: Device) {
+  if notebook.leaving.has(device) {
+    fail error.conflict("The device is queued for removal.", code: "leaving")
+  }
+}
+
+fn not_a_member() -> error.Error {
+  error.new(404, "The device isn't in the notebook.", code: "not_a_member")
+}
+
 data WantedPlan is http.Query { since: Epoch = 0 }
 
 fn show_plan(caller: SignedIn<Text>, request: Request, id: Str, wanted: WantedPlan) -> Plan {
@@ -139,19 +152,52 @@ fn catch_up_of(notebook: Notebook, device: Device, since: Epoch) -> CatchUpReply
 
   tree = notebook.tree
   check_has_happened(tree, since)
-
-  // A device that's known to be lost mustn't be helped to newer keys while its batch waits.
-  if notebook.leaving.has(device) {
-    fail error.conflict("The device is queued for removal.", code: "leaving")
-  }
-
-  found = plan.catch_up(tree, device, since)
-    else fail error.new(404, "The device isn't in the notebook.", code: "not_a_member")
+  check_is_not_leaving(notebook, device)
+  found = plan.catch_up(tree, device, since) else fail not_a_member()
 
   CatchUpReply {
     epoch: tree.epoch,
     notebook_key: key.notebook_key(tree.epoch).label(),
     device_key: found.device_key.label(),
     steps: steps_of(found.steps),
+  }
+}
+
+data WantedHistory is http.Query { device: Device, since: Epoch = 0, limit: PageSize = 200 }
+
+data HistoryReply {
+  epoch: Epoch,
+  device_key: Text,
+  reads_from: Epoch,
+  steps: List<Step>,
+  next: Epoch?,
+}
+
+HistoryReply is Json { writes_null = true }
+
+fn show_history(
+  caller: SignedIn<Text>,
+  request: Request,
+  id: Str,
+  wanted: WantedHistory,
+) -> HistoryReply {
+  database.read(request, state => {
+    notebook = access.notebook(state, access.viewer_for(caller), id)
+    history_of(notebook, wanted.device, wanted.since, wanted.limit)
+  })
+}
+
+fn history_of(notebook: Notebook, device: Device, since: Epoch, limit: PageSize) -> HistoryReply {
+  check_has_happened(notebook.tree, since)
+  check_is_not_leaving(notebook, device)
+  own_key = notebook.tree.own_key(device) else fail not_a_member()
+  page = old_keys.page(notebook, own_key, since, limit)
+
+  HistoryReply {
+    epoch: notebook.tree.epoch,
+    device_key: own_key.label(),
+    reads_from: notebook.reads_from(own_key),
+    steps: steps_of(page.steps),
+    next: page.next,
   }
 }

@@ -25,6 +25,9 @@ pub fn KeyTree.devices(self) -> List<Device> {
   @leaves().map(leaf => leaf.device)
 }
 
+// Returns none if the device isn't in the tree.
+pub fn KeyTree.own_key(self, device: Device) -> Key? { @top?.own_key(device) }
+
 // The key that locks the notes. It's kept above the tree, because a removal can leave an old key at
 // the top, and the notebook's has to be new in every epoch.
 pub fn KeyTree.notebook_key(self) -> Key? {

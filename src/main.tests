@@ -217,6 +217,93 @@ test "a device can't catch up before it has joined, or once its removal is queue
   })
 }
 
+fn change_devices(client: TestClient, path: Str, remove: [Text] = [], join: [Text] = []) {
+  expect queue(client, path, remove, join).status() == 200
+  expect run_batch(client, path).status() == 200
+}
+
+// Makes a notebook that's at epoch 4. The own keys of c, d and e are k1.4, k1.5 and k3.1.
+fn notebook_with_a_past(client: TestClient) -> Text {
+  path = notebook_of_four(client)
+  change_devices(client, path, remove: ["a"])
+  change_devices(client, path, join: ["e"])
+  change_devices(client, path, remove: ["b"])
+  path
+}
+
+// The JSON of the steps that deliver these epochs' notebook keys.
+fn steps_json(epochs: [Int], under: Str) -> Text {
+  steps = epochs.map(epoch => json.object().put("key", "k{epoch}.0").put("under", under).finish())
+  "[{steps.join(",")}]"
+}
+
+test "history has the notebook keys that a device missed, from when it joined" {
+  with_server(() => {
+    ann = sign_up("ann")
+    history = "{notebook_with_a_past(ann)}/history"
+    expect ann.get("{history}?device=d&since=1").body
+      == `{"epoch":4,"device_key":"k1.5","reads_from":1,"steps":[`
+        + `{"key":"k2.0","under":"k1.5"},{"key":"k3.0","under":"k1.5"}],"next":null}`
+    expect ann.get("{history}?device=d").json_at("steps") == steps_json([1, 2, 3], "k1.5")
+    expect ann.get("{history}?device=d&since={each(3, 4)}").json_at("steps") == "[]"
+
+    newer = ann.get("{history}?device=e")
+    expect newer.int_at("reads_from") == 3 and newer.json_at("steps") == steps_json([3], "k3.1")
+  })
+}
+
+test "history is refused just as catch-up is" {
+  with_server(() => {
+    ann = sign_up("ann")
+    path = notebook_with_a_past(ann)
+    expect sign_up("bo").get("{path}/history?device=d").status() == 404
+
+    _ = queue(ann, path, remove: ["d", "e"], join: ["e", "f"])
+    refusals = [
+      ("device=c&since=5", 409, "future_epoch"),
+      ("device=d&since=5", 409, "future_epoch"),
+      ("device=a&since=9223372036854775807", 409, "future_epoch"),
+      ("device=d", 409, "leaving"),
+      ("device=e", 409, "leaving"),
+      ("device=a", 404, "not_a_member"),
+      ("device=f", 404, "not_a_member"),
+      ("device=c&since=-1", 400, "bad_request"),
+      ("since=1", 400, "bad_request"),
+    ]
+
+    for (query, status, code) in refusals {
+      refused = ann.get("{path}/history?{query}")
+      expect refused.status() == status and refused.text_at("error") == code
+      expect refused.body == ann.get("{path}/catch-up?{query}").body
+    }
+  })
+}
+
+test "a page of history has 200 steps, or from 1 to 1,000" {
+  with_server(() => {
+    ann = sign_up("ann")
+    path = notebook_of_four(ann)
+    for _ in 0..201 { change_devices(ann, path, remove: ["a"], join: ["a"]) }
+
+    history = "{path}/history?device=d"
+    pages = [
+      ("", 200, "200"),
+      ("&since=200", 1, "null"),
+      ("&limit=1", 1, "1"),
+      ("&limit=201", 201, "null"),
+      ("&limit=1000", 201, "null"),
+    ]
+    for (query, size, next) in pages {
+      page = ann.get("{history}{query}")
+      expect page.int_at("steps.size") == size and page.json_at("next") == next
+    }
+
+    for limit in ["0", "1001", "-1", "1.5", "x"] {
+      expect ann.get("{history}&limit={limit}").status() == 400
+    }
+  })
+}
+
 const some_devices: List<Text> = List.filled_by(14, i => "d{i}")
 
 fn draw_devices(edit rng: random.Rng, from: [Text]) -> List<Text> {
@@ -290,6 +377,15 @@ fn expect_to_catch_up(client: TestClient, path: Str, app: App, device: Text, sin
   }
 }
 
+fn expect_history(client: TestClient, path: Str, app: App, device: Text, since: Int, limit: Size) {
+  reply = client.get("{path}/history?device={device}&since={since}&limit={limit}")
+  app.expect_no_retired_key_is_used(reply.body)
+  match app.catch_up_refusal(device) {
+    some(code) => expect reply.text_at("error") == code
+    none => app.expect_history(device, since, limit, reply.body)
+  }
+}
+
 test "an app that goes only by the replies keeps its devices in, and removed ones out" (seed: Int) {
   with_server(() => {
     ann = sign_up("ann")
@@ -314,7 +410,9 @@ test "an app that goes only by the replies keeps its devices in, and removed one
       since = rng.below(app.epoch + 1)
       app.expect_plan(since, ann.get("{path}/plan?since={since}").body)
       for _ in 0..2 {
-        expect_to_catch_up(ann, path, app, some_devices[rng.below(some_devices.size)], since)
+        device = some_devices[rng.below(some_devices.size)]
+        expect_to_catch_up(ann, path, app, device, since)
+        expect_history(ann, path, app, device, rng.below(since + 1), 1 + rng.below(5))
       }
     }
   })
@@ -766,6 +864,7 @@ fn set_up_customer(name: Str) -> Customer {
   _ = run_batch(owner, path, since: 0)
   _ = queue(owner, path, remove: ["{name}-tablet"], join: ["{name}-watch"])
   _ = owner.get("{path}/catch-up?device={name}-phone&since=0")
+  _ = owner.get("{path}/history?device={name}-phone&since=0&limit=5")
   Customer { people: [owner], leavers: [(spare, spare.new_request("POST", "/logout", ""))] }
 }
 

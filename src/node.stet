@@ -53,6 +53,13 @@ pub fn Node.has(self, device: Device) -> Bool {
   }
 }
 
+pub fn Node.own_key(self, device: Device) -> Key? {
+  match self {
+    :leaf(leaf) => if leaf.device == device { leaf.key } else { none }
+    :branch(branch) => branch.taller.own_key(device) else branch.shorter.own_key(device)
+  }
+}
+
 pub fn Node.leaves(self) -> List<Leaf> {
   claim every device: Device {
     result.any(leaf => leaf.device == device) == @includes(device)

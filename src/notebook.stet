@@ -1,5 +1,6 @@
 // A notebook: its tree of keys, and the joins and removals that wait for its next batch.
 import server/store
+import ./key { Epoch, Key }
 import ./key_tree { KeyTree }
 import ./node { Device }
 
@@ -12,6 +13,8 @@ pub type Notebook {
   pub readonly tree: KeyTree = KeyTree(),
   pub readonly leaving: Set<Device> = Set(),
   pub readonly joining: Set<Device> = Set(),
+  // The past epochs, from 1 on, that had no devices and so no notebook key.
+  pub readonly empty_epochs: Set<Epoch> = Set(),
 }
 
 pub Notebook is store.Row
@@ -21,6 +24,10 @@ pub fn Notebook.new(name: Name) -> Notebook {
 
   Notebook { name }
 }
+
+// The earliest epoch whose notebook key the member with this own key may have. That key was made by
+// the batch that added it.
+pub fn Notebook.reads_from(self, own_key: Key) -> Epoch { own_key.epoch }
 
 // A number is a position in the list of removals, or of joins.
 pub type Refusal = not_a_member(Size) | already_a_member(Size) | too_many_devices
@@ -77,7 +84,13 @@ pub fn Notebook.after_batch(self) -> Notebook {
   }
 
   proof if @tree.top is some(top) { node.leaves_add_up(top, @leaving) }
-  Notebook { name: @name, tree: @tree.after_batch(@leaving, @joining.keys()) }
+  tree = @tree.after_batch(@leaving, @joining.keys())
+
+  // An empty epoch is noted as it ends, so that one which an older release began is noted too.
+  var empty_epochs = copy @empty_epochs
+  if @tree.top is none and @tree.epoch > 0 { empty_epochs.add(@tree.epoch) }
+
+  Notebook { name: @name, tree, empty_epochs }
 }
 
 // The terms that claims use.
