@@ -4,6 +4,7 @@ import json { Json }
 
 data Step is Json { key: Text, under: Text }
 data DeviceKey is Json { device: Text, key: Text }
+pub data Share is Json { device: Text, from: Int }
 
 data Plan is Json {
   since: Int,
@@ -14,7 +15,13 @@ data Plan is Json {
   deliveries: List<Step>,
 }
 
-data Batch is Json { removed: List<Text>, retired_keys: List<Text>, plan: Plan }
+data Batch is Json {
+  removed: List<Text>,
+  retired_keys: List<Text>,
+  plan: Plan,
+  shared: List<Share>,
+}
+
 data CatchUp is Json { epoch: Int, notebook_key: Text, device_key: Text, steps: List<Step> }
 
 data History is Json {
@@ -25,7 +32,13 @@ data History is Json {
   next: Int?,
 }
 
-data Devices is Json { devices: List<Text>, leaving: List<Text>, joining: List<Text> }
+data Devices is Json {
+  devices: List<Text>,
+  leaving: List<Text>,
+  joining: List<Text>,
+  reads_from: List<Share>,
+  sharing: List<Share>,
+}
 
 // `known` has all the keys that it knew, in each epoch since it joined.
 data Member { own_key: Text, reads_from: Int, known: Map<Int, Set<Text>> }
@@ -35,6 +48,7 @@ pub type App {
   members: Map<Text, Member> = Map(),
   leaving: Set<Text> = Set(),
   joining: Set<Text> = Set(),
+  asked: List<Share> = [],  // every share since the last batch, even if it adds nothing
   notebook_key: Text? = none,
   old_notebook_keys: List<Text> = [],
   made_in: Map<Text, Int> = Map(),  // the epoch of every key that was ever made
@@ -45,7 +59,7 @@ pub type App {
 pub fn App.new() -> App { App {} }
 
 // Returns the code that the request should be refused with, if any.
-pub fn App.queue(edit self, remove: [Text], join: [Text]) -> Text? {
+pub fn App.queue(edit self, remove: [Text], join: [Text], share: [Share]) -> Text? {
   if remove.any(device => not @members.has(device) and not @joining.has(device)) {
     return "not_a_member"
   }
@@ -57,16 +71,37 @@ pub fn App.queue(edit self, remove: [Text], join: [Text]) -> Text? {
     if is_staying or not joining.add(device) { return "already_a_member" }
   }
 
+  for each in share {
+    if each.from > @epoch + 1 { return "future_epoch" }
+    if leaving.has(each.device) and not joining.has(each.device) { return "leaving" }
+    if not @members.has(each.device) and not joining.has(each.device) { return "not_a_member" }
+  }
+
   (@leaving, @joining) = (leaving, joining)
+  @asked = @asked.filter(each => not remove.has(each.device)) + share
   none
+}
+
+// Each device's earliest share, if that adds to what it would have after the batch.
+fn App.sharing(self) -> List<Share> {
+  var earliest = @asked.sorted_by(each => (each.device[..], each.from))
+  earliest.dedup_by(each => each.device)
+  earliest.filter(each => {
+    each.from
+      < if @joining.has(each.device) { @epoch + 1 } else { @members[each.device].reads_from }
+  })
 }
 
 pub fn App.has_heard_of(self, device: Text) -> Bool { @members.has(device) or @joining.has(device) }
 
+pub fn App.will_have(self, device: Text) -> Bool {
+  @joining.has(device) or (@members.has(device) and not @leaving.has(device))
+}
+
 // The code that a batch should be refused with, if any.
 pub fn App.batch_refusal(self, since: Int?) -> Text? {
   if since is some(named) and named != @epoch { return "wrong_epoch" }
-  if @leaving.size + @joining.size > 0 { none } else { "nothing_queued" }
+  if @leaving.size + @joining.size + @sharing().size > 0 { none } else { "nothing_queued" }
 }
 
 fn after_following(known: Set<Text>, steps: [Step]) -> Set<Text> {
@@ -85,10 +120,11 @@ fn App.known_at(self, device: Text, epoch: Int) -> Set<Text> {
 
 // Does what README.md tells the app to do after a batch.
 pub fn App.carry_out(edit self, reply: Str) {
-  Batch { removed, retired_keys, plan } = json.decode<Batch>(reply)
+  Batch { removed, retired_keys, plan, shared } = json.decode<Batch>(reply)
   expect plan.since == @epoch and plan.epoch == @epoch + 1
   expect removed.sorted() == @leaving.keys().sorted()
   expect plan.device_keys.map(each => each.device).sorted() == @joining.keys().sorted()
+  expect shared == @sharing()
 
   // Only keys that were in use retire, each of them once, and no removed device's key is left.
   for label in retired_keys { expect @in_use.swap_remove(label) }
@@ -110,6 +146,9 @@ pub fn App.carry_out(edit self, reply: Str) {
   for each in plan.device_keys {
     @members[each.device] = Member { own_key: each.key, reads_from: plan.epoch, known: Map() }
   }
+
+  for each in shared { @members[each.device].reads_from = each.from }
+  @asked = []
 
   var held = Set<Text>()
   for device in @members.keys() {
@@ -137,6 +176,10 @@ pub fn App.expect_devices(self, reply: Str) {
     devices: @members.keys().sorted(),
     leaving: @leaving.keys().sorted(),
     joining: @joining.keys().sorted(),
+    reads_from: @members.keys()
+      .sorted()
+      .map(device => Share { device, from: @members[device].reads_from }),
+    sharing: @sharing(),
   }
 }
 

@@ -10,21 +10,22 @@ import ./instructions { Plan }
 import ./key { Epoch, Key }
 import ./key_tree { KeyTree }
 import ./node { Device }
-import ./notebook { Notebook, Refusal }
-import ./notebooks { Summary }
+import ./notebook { Notebook, Refusal, Share, ShareRefusal }
+import ./notebooks { ReadsFrom, Summary }
 import ./plan
 import ./state { database, State }
 
 pub fn add_routes(edit router: http.Router<Text>) {
   router.write("POST /notebooks/:id/batches", run_batch)
 
-  // This has room to replace every device of a full notebook at once, unless the names are escaped.
+  // This has room to replace every device of a full notebook at once, and share with each, unless
+  // the names are escaped.
   router.with(http.Options { max_body: 2 << 20 }, group => {
     group.write("POST /notebooks/:id/queue", queue)
   })
 }
 
-data Changes is Json { remove: List<Device> = [], join: List<Device> = [] }
+data Changes is Json { remove: List<Device> = [], join: List<Device> = [], share: List<Share> = [] }
 
 fn queue(caller: SignedIn<Text>, request: Request, id: Str, changes: Changes) -> Response {
   database.write(request, caller, (state, tx) => {
@@ -33,14 +34,17 @@ fn queue(caller: SignedIn<Text>, request: Request, id: Str, changes: Changes) ->
 }
 
 fn save_queued(edit state: State, edit tx: Tx, id: Str, changes: Changes) -> Summary {
-  // Just a request that adds no device may use the room that's kept for when the server is full.
+  // Just a request with no join and no share may use the room that's kept for when the server is
+  // full.
   claim if succeeds {
-    (saved_state.Tx.allow_when_full called) == changes.join.is_empty()
+    (saved_state.Tx.allow_when_full called)
+      == (changes.join.is_empty() and changes.share.is_empty())
   }
 
   // A removal from the caller's own notebook is accepted, and so are new devices that fit.
   claim if (old state).own_notebook(tx.user_id, id) is some(was)
       and was.is_sound()
+      and changes.share.is_empty()
       and changes.remove.all(device => was.knows(device))
       and (changes.join.is_empty() or was.has_room_for(changes.join)) {
     succeeds
@@ -59,13 +63,18 @@ fn save_queued(edit state: State, edit tx: Tx, id: Str, changes: Changes) -> Sum
 
   viewer = access.writer_for(tx)
   before = access.notebook(state, viewer, id)
-  after = before.with_queued(changes.remove, changes.join) catch refusal { fail refused(refusal) }
+  after = before.with_queued(changes.remove, changes.join)
+      .with_shares(changes.share) catch refusal {
+    fail refused(refusal)
+  }
 
   // A lost device has to be removable even when the server is short of room.
-  if changes.join.is_empty() { tx.allow_when_full() }
+  if changes.join.is_empty() and changes.share.is_empty() { tx.allow_when_full() }
 
   // Saving writes the whole notebook, which would use up that room even if nothing had changed.
-  if after.leaving != before.leaving or after.joining != before.joining {
+  if after.leaving != before.leaving
+      or after.joining != before.joining
+      or after.sharing != before.sharing {
     state.notebooks.put(viewer.row_id(id), Private(tx.user_id, after))
   } else {
     prove every device: Device {
@@ -86,10 +95,25 @@ fn refused(refusal: Refusal) -> error.Error {
     :already_a_member(at) =>
       error.with_field(error.conflict("has already joined", code: "already_a_member"), "join[{at}]")
     :too_many_devices => error.conflict("The notebook is full.", code: "too_many_devices")
+    :share(at, why) => error.with_field(refused_share(why), "share[{at}]")
   }
 }
 
-data BatchReply is Json { removed: List<Device>, retired_keys: List<Text>, plan: Plan }
+fn refused_share(why: ShareRefusal) -> error.Error {
+  match why {
+    :future_epoch => error.conflict("is from later than the next batch", code: "future_epoch")
+    :leaving => error.conflict("is queued for removal", code: "leaving")
+    :not_a_member => error.conflict("isn't in the notebook", code: "not_a_member")
+  }
+}
+
+// `shared` has a default so that a reply which was stored without it can still be repeated.
+data BatchReply is Json {
+  removed: List<Device>,
+  retired_keys: List<Text>,
+  plan: Plan,
+  shared: List<ReadsFrom> = [],
+}
 
 // `since` is the last epoch that the app carried out.
 data BatchBody { since: Epoch? }
@@ -199,5 +223,6 @@ fn reply_for(before: Notebook, after: KeyTree) -> BatchReply {
     removed: before.leaving.keys(),
     retired_keys: plan.retired(before.tree, after).map(key => key.label()),
     plan: instructions.plan_of(after, before.tree.epoch),
+    shared: notebooks.queued_shares(before),
   }
 }

@@ -28,6 +28,11 @@ pub fn KeyTree.devices(self) -> List<Device> {
 // Returns none if the device isn't in the tree.
 pub fn KeyTree.own_key(self, device: Device) -> Key? { @top?.own_key(device) }
 
+// Every device's at once, since `own_key` searches the whole tree.
+pub fn KeyTree.own_keys(self) -> Map<Device, Key> {
+  Map.of(@leaves(), leaf => (leaf.device, leaf.key))
+}
+
 // The key that locks the notes. It's kept above the tree, because a removal can leave an old key at
 // the top, and the notebook's has to be new in every epoch.
 pub fn KeyTree.notebook_key(self) -> Key? {

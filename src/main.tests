@@ -9,7 +9,7 @@ import server/scenarios {
   served_routes, start, wait,
 }
 import server/two_worlds
-import ./app_model { App }
+import ./app_model { App, Share }
 
 with scenarios
 
@@ -71,13 +71,22 @@ fn new_notebook(client: TestClient) -> Text {
   "/notebooks/{create_notebook(client, "Recipes").text_at("id")}"
 }
 
-fn changes_json(remove: [Text], join: [Text]) -> Text {
-  json.object().put("remove", remove).put("join", join).finish()
+fn changes_json(remove: [Text], join: [Text], share: [Share]) -> Text {
+  changes = json.object().put("remove", remove).put("join", join)
+  if share.is_empty() { changes.finish() } else { changes.put("share", share).finish() }
 }
 
-fn queue(client: TestClient, path: Str, remove: [Text] = [], join: [Text] = []) -> Reply {
-  client.post("{path}/queue", changes_json(remove, join))
+fn queue(
+  client: TestClient,
+  path: Str,
+  remove: [Text] = [],
+  join: [Text] = [],
+  share: [Share] = [],
+) -> Reply {
+  client.post("{path}/queue", changes_json(remove, join, share))
 }
+
+fn share_with(device: Str, from: Int) -> Share { Share { device, from } }
 
 test "queued changes survive a crash" {
   with_server(() => {
@@ -153,7 +162,9 @@ test "a batch says what to make, deliver and retire, and its plan survives a cra
     start([])
     expect ann.get("{path}/plan?since=1").body == batch.json_at("plan")
     expect ann.get("{path}/devices").body
-      == `{"devices":["b","c","d","e"],"leaving":[],"joining":[]}`
+      == `{"devices":["b","c","d","e"],"leaving":[],"joining":[],"reads_from":[`
+        + `{"device":"b","from":1},{"device":"c","from":1},{"device":"d","from":1},`
+        + `{"device":"e","from":2}],"sharing":[]}`
     expect run_batch(ann, path).text_at("error") == "nothing_queued"
   })
 }
@@ -304,6 +315,39 @@ test "a page of history has 200 steps, or from 1 to 1,000" {
   })
 }
 
+fn history_steps(client: TestClient, path: Str, device: Str) -> Text {
+  client.get("{path}/history?device={device}").json_at("steps")
+}
+
+test "a share survives a crash, takes effect at its batch, and adds nothing to the plan" {
+  with_server(() => {
+    ann = sign_up("ann")
+    (path, twin) = (notebook_with_a_past(ann), notebook_with_a_past(ann))
+    request = `{"join":["f"],"share":[{"device":"f","from":2},{"device":"e","from":1}]}`
+    expect ann.post("{path}/queue", request).int_at("queued_shares") == 2
+    _ = queue(ann, twin, join: ["f"])
+
+    kill()
+    start([])
+    shares = `[{"device":"e","from":1},{"device":"f","from":2}]`
+    expect ann.get("{path}/devices").json_at("sharing") == shares
+    expect history_steps(ann, path, "e") == steps_json([3], "k3.1")
+    expect ann.get("{path}/history?device=f").status() == 404
+
+    batch = run_batch(ann, path)
+    expect batch.json_at("shared") == shares
+    expect batch.json_at("plan") == run_batch(ann, twin).json_at("plan")
+    expect history_steps(ann, path, "f") == steps_json([2, 3, 4], "k5.1")
+    expect history_steps(ann, path, "e") == steps_json([1, 2, 3, 4], "k3.1")
+
+    listed = ann.get("{path}/devices")
+    expect listed.json_at("sharing") == "[]"
+    expect listed.json_at("reads_from")
+      == `[{"device":"c","from":1},{"device":"d","from":1},`
+        + `{"device":"e","from":1},{"device":"f","from":2}]`
+  })
+}
+
 const some_devices: List<Text> = List.filled_by(14, i => "d{i}")
 
 fn draw_devices(edit rng: random.Rng, from: [Text]) -> List<Text> {
@@ -327,9 +371,17 @@ fn queue_some(client: TestClient, path: Str, edit app: App, edit rng: random.Rng
     edit rng,
     some_devices.filter(device => remove.has(device) or not app.has_heard_of(device)),
   )
-  call = client.new_request("POST", "{path}/queue", changes_json(remove, join))
+  readers = join + some_devices.filter(device => app.will_have(device) and not remove.has(device))
+  share = draw_devices(edit rng, readers + readers).map(device => {
+    share_with(
+      device,
+      from: if rng.below(40) == 0 { app.epoch + 2 } else { 1 + rng.below(app.epoch + 1) },
+    )
+  })
+
+  call = client.new_request("POST", "{path}/queue", changes_json(remove, join, share))
   reply = call.send()
-  if app.queue(remove, join) is some(code) {
+  if app.queue(remove, join, share) is some(code) {
     expect reply.status() == 409 and reply.text_at("error") == code
     return none
   }
@@ -798,11 +850,14 @@ test "a request writes to the disk just when it changes the notebook" (seed: Int
       (writes, shown) = (disk_writes(), all_that_shows(ann, path))
       remove = devices.filter(_ => rng.below(4) == 0)
       join = devices.filter(_ => rng.below(5) == 0)
+      share = devices
+        .filter(_ => rng.below(6) == 0)
+        .map(device => share_with(device, from: 1 + rng.below(2)))
       since = draw_since(edit rng, ann.get(path).int_at("epoch"))
       _ = if rng.below(6) == 0 {
         run_batch(ann, path, since)
       } else {
-        queue(ann, path, remove, join)
+        queue(ann, path, remove, join, share)
       }
 
       expect (disk_writes() > writes) == (all_that_shows(ann, path) != shown)
@@ -814,13 +869,14 @@ const sample_fields: List<(Text, Text)> = [
   ("name", `"Trips"`),
   ("remove", `["a"]`),
   ("join", `["f"]`),
+  ("share", `[{"device":"e","from":1}]`),
   ("since", "1"),
   ("epoch", "1"),
 ]
 
 table fields_taken_by(route: Str) -> List<Text> {
   "POST /notebooks"             => ["name"]
-  "POST /notebooks/:id/queue"   => ["remove", "join"]
+  "POST /notebooks/:id/queue"   => ["remove", "join", "share"]
   "POST /notebooks/:id/batches" => ["since"]
   else                          => []
 }
@@ -862,7 +918,9 @@ fn set_up_customer(name: Str) -> Customer {
   path = "/notebooks/{create_notebook(owner, "{name}'s recipes").text_at("id")}"
   _ = queue(owner, path, join: ["{name}-phone", "{name}-laptop", "{name}-tablet"])
   _ = run_batch(owner, path, since: 0)
-  _ = queue(owner, path, remove: ["{name}-tablet"], join: ["{name}-watch"])
+  _ = queue(owner, path, remove: ["{name}-tablet"], join: ["{name}-watch"], share: [
+    share_with("{name}-watch", from: 1),
+  ])
   _ = owner.get("{path}/catch-up?device={name}-phone&since=0")
   _ = owner.get("{path}/history?device={name}-phone&since=0&limit=5")
   Customer { people: [owner], leavers: [(spare, spare.new_request("POST", "/logout", ""))] }

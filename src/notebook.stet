@@ -1,4 +1,5 @@
-// A notebook: its tree of keys, and the joins and removals that wait for its next batch.
+// A notebook: its tree of keys, how far back its devices read, and the joins, removals and shares
+// that wait for its next batch.
 import server/store
 import ./key { Epoch, Key }
 import ./key_tree { KeyTree }
@@ -13,6 +14,10 @@ pub type Notebook {
   pub readonly tree: KeyTree = KeyTree(),
   pub readonly leaving: Set<Device> = Set(),
   pub readonly joining: Set<Device> = Set(),
+  pub readonly sharing: Map<Device, Epoch> = Map(),
+  // The shares that have taken effect, by the member's own key. That's shorter than its name, and
+  // a name that joins again has another.
+  pub readonly shared: Map<Key, Epoch> = Map(),
   // The past epochs, from 1 on, that had no devices and so no notebook key.
   pub readonly empty_epochs: Set<Epoch> = Set(),
 }
@@ -27,13 +32,19 @@ pub fn Notebook.new(name: Name) -> Notebook {
 
 // The earliest epoch whose notebook key the member with this own key may have. That key was made by
 // the batch that added it.
-pub fn Notebook.reads_from(self, own_key: Key) -> Epoch { own_key.epoch }
+pub fn Notebook.reads_from(self, own_key: Key) -> Epoch { @shared.get(own_key) else own_key.epoch }
 
-// A number is a position in the list of removals, or of joins.
-pub type Refusal = not_a_member(Size) | already_a_member(Size) | too_many_devices
+// A number is a position in the list of removals, of joins or of shares.
+pub type Refusal =
+  | not_a_member(Size)
+  | already_a_member(Size)
+  | too_many_devices
+  | share(Size, ShareRefusal)
+
+pub type ShareRefusal = future_epoch | leaving | not_a_member
 
 // Returns the notebook with these changes queued, the removals first. Removing a device that's
-// only queued to join cancels its join.
+// only queued to join cancels its join. Any removal drops the device's queued share.
 pub fn Notebook.with_queued(self, removals: [Device], joins: [Device]) -> Notebook {
   claim if succeeds and @is_sound() { result.is_sound() }
   claim if succeeds { result.has_queued(self, removals, joins) }
@@ -45,7 +56,7 @@ pub fn Notebook.with_queued(self, removals: [Device], joins: [Device]) -> Notebo
   claim if removals.all(device => @knows(device)) and @has_room_for(joins) { succeeds }
 
   members = Set.of(@tree.devices())
-  var leaving = copy @leaving, joining = copy @joining
+  var leaving = copy @leaving, joining = copy @joining, sharing = copy @sharing
 
   for at, device in removals {
     invariant leaving.size >= @leaving.size and joining.size <= @joining.size
@@ -53,6 +64,7 @@ pub fn Notebook.with_queued(self, removals: [Device], joins: [Device]) -> Notebo
     if not members.has(device) and not @joining.has(device) { fail Refusal.not_a_member(at) }
     if members.has(device) { leaving.add(device) }
     _ = joining.swap_remove(device)
+    sharing.swap_remove(device)
   }
 
   for at, device in joins {
@@ -64,11 +76,38 @@ pub fn Notebook.with_queued(self, removals: [Device], joins: [Device]) -> Notebo
   }
 
   if @tree.size() - leaving.size + joining.size > max_devices { fail Refusal.too_many_devices }
-  Notebook { ..self, leaving, joining }
+  Notebook { ..self, leaving, joining, sharing }
+}
+
+pub type BatchEpoch = Int where it >= 1
+
+// Asks that a device may read the notebook keys from this epoch on.
+pub data Share { device: Device, from: BatchEpoch }
+
+// Returns the notebook with these shares queued, apart from those that would add nothing.
+pub fn Notebook.with_shares(take self, shares: [Share]) -> Notebook {
+  if shares.is_empty() { return self }
+  own_keys = @tree.own_keys()
+  coming = @tree.epoch + 1
+  var sharing = copy @sharing
+
+  for at, share in shares {
+    if share.from > coming { fail Refusal.share(at, :future_epoch) }
+    unshared = if @joining.has(share.device) {
+      coming
+    } else {
+      if @leaving.has(share.device) { fail Refusal.share(at, :leaving) }
+      @reads_from(own_keys.get(share.device) else fail Refusal.share(at, :not_a_member))
+    }
+
+    if share.from < (sharing.get(share.device) else unshared) { sharing[share.device] = share.from }
+  }
+
+  Notebook { ..self, sharing }
 }
 
 pub fn Notebook.has_queued_changes(self) -> Bool {
-  not (@leaving.is_empty() and @joining.is_empty())
+  not (@leaving.is_empty() and @joining.is_empty() and @sharing.is_empty())
 }
 
 // Runs everything that's queued as one batch.
@@ -90,7 +129,18 @@ pub fn Notebook.after_batch(self) -> Notebook {
   var empty_epochs = copy @empty_epochs
   if @tree.top is none and @tree.epoch > 0 { empty_epochs.add(@tree.epoch) }
 
-  Notebook { name: @name, tree, empty_epochs }
+  Notebook { name: @name, tree, sharing: Map(), shared: @shared_in(tree), empty_epochs }
+}
+
+// The shares that are in effect once the batch has made this tree.
+fn Notebook.shared_in(self, tree: KeyTree) -> Map<Key, Epoch> {
+  var shared = Map<Key, Epoch>()
+  for leaf in tree.leaves() {
+    from = @sharing.get(leaf.device) else @shared.get(leaf.key) else continue
+    shared[leaf.key] = from
+  }
+
+  shared
 }
 
 // The terms that claims use.

@@ -25,6 +25,7 @@ pub data Summary {
   device_count: Int,
   queued_removals: Int,
   queued_joins: Int,
+  queued_shares: Int,
 }
 
 pub Summary is Json { writes_null = true }
@@ -38,6 +39,7 @@ pub fn summary(id: Str, of: Notebook) -> Summary {
     device_count: of.tree.size(),
     queued_removals: of.leaving.size,
     queued_joins: of.joining.size,
+    queued_shares: of.sharing.size,
   }
 }
 
@@ -76,15 +78,33 @@ fn show(caller: SignedIn<Text>, request: Request, id: Str) -> Summary {
   })
 }
 
-data Devices is Json { devices: List<Device>, leaving: List<Device>, joining: List<Device> }
+pub data ReadsFrom is Json { device: Device, from: Epoch }
+
+pub fn queued_shares(of: Notebook) -> List<ReadsFrom> {
+  of.sharing.map((device, from) => ReadsFrom { device, from }).sorted_by(share => share.device[..])
+}
+
+data Devices is Json {
+  devices: List<Device>,
+  leaving: List<Device>,
+  joining: List<Device>,
+  reads_from: List<ReadsFrom>,
+  sharing: List<ReadsFrom>,
+}
 
 fn show_devices(caller: SignedIn<Text>, request: Request, id: Str) -> Devices {
   database.read(request, state => {
     found = access.notebook(state, access.viewer_for(caller), id)
+    leaves = found.tree.leaves().sorted_by(leaf => leaf.device[..])
     Devices {
-      devices: found.tree.devices().sorted(),
+      devices: leaves.map(leaf => leaf.device),
       leaving: found.leaving.keys().sorted(),
       joining: found.joining.keys().sorted(),
+      reads_from: leaves.map(leaf => ReadsFrom {
+        device: leaf.device,
+        from: found.reads_from(leaf.key),
+      }),
+      sharing: queued_shares(found),
     }
   })
 }
