@@ -656,6 +656,41 @@ test "whatever fails, a removal that two callers ask for at once is kept if eith
   })
 }
 
+test "when callers share and run batches at once, the earliest share wins, and none is lost" {
+  with_server(() => {
+    ann = sign_up("ann")
+    path = notebook_with_a_past(ann)
+    _ = queue(ann, path, join: ["f"])
+    shares = [share_with("e", 2), share_with("f", 2), share_with("e", 1), share_with("f", 4)]
+    _ = simulate(only: [], () => tasks.map(shares, share => {
+      expect queue(ann, path, share: [share]).status() == 200
+      run_batch(ann, path)
+    }))
+
+    expect ann.get("{path}/history?device=e").int_at("reads_from") == 1
+    expect ann.get("{path}/history?device=f").int_at("reads_from") == 2
+  })
+}
+
+test "whatever fails, an acknowledged share is kept, and takes effect just when its batch is saved" {
+  with_server(() => {
+    ann = sign_up("ann")
+    path = notebook_with_a_past(ann)
+    (queued, ran) =
+      simulate(() => (queue(ann, path, share: [share_with("e", 1)]), run_batch(ann, path)))
+
+    power_loss()
+    start([])
+    history = ann.get("{path}/history?device=e")
+    has_run = history.int_at("epoch") == 5
+    expect history.int_at("reads_from") == if has_run { 1 } else { 3 }
+    if ran.end is :status(200) { expect has_run }
+    if queued.end is :status(200) and not has_run {
+      expect run_batch(ann, path).json_at("shared") == `[{"device":"e","from":1}]`
+    }
+  })
+}
+
 test "a retried batch doesn't deliver under the key of a device that has since been removed" {
   with_server(() => {
     ann = sign_up("ann")
@@ -906,6 +941,28 @@ test "a device can be removed while the disk is full, though none can join" {
     start([])
     expect ann.get("{path}/catch-up?device={devices[0]}").text_at("error") == "not_a_member"
     expect ann.get(path).int_at("device_count") == 500
+  })
+}
+
+test "a share can't use the room that's kept for removals, and doesn't hold one up" {
+  with_server(() => {
+    ann = sign_up("ann")
+    (path, devices) = notebook_of_hundreds(ann)
+    change_devices(ann, path, remove: devices, join: devices)
+    _ = queue(ann, path, share: devices[2..].map(device => share_with(device, 1)))
+    (useful, needless) = ([share_with(devices[1], 1)], [share_with(devices[1], 2)])
+
+    set_free_bytes(0)
+    expect queue(ann, path, share: useful).status() == 507
+    expect queue(ann, path, share: needless).status() == 200
+    for share in [useful, needless] {
+      expect queue(ann, path, remove: devices[..1], share: share).status() == 507
+    }
+
+    expect run_batch(ann, path).status() == 507
+    expect queue(ann, path, remove: devices[..1]).status() == 200
+    batch = run_batch(ann, path)
+    expect batch.text_at("removed.0") == devices[0] and batch.int_at("shared.size") == 498
   })
 }
 

@@ -38,3 +38,14 @@ test "queued changes count toward the limit of 5,000 devices" {
   expect full.with_queued([], ["a"]) fails :too_many_devices
   expect full.with_queued([each("d0", "d4999")], ["a"]).joining.has("a")
 }
+
+test "a notebook doesn't grow as devices come, are shared with and go" {
+  var notebook = notebook_of(3)
+  for guest in numbered(3, 100) {
+    notebook = notebook.with_queued([], [guest]).with_shares([Share { device: guest, from: 1 }])
+    notebook = notebook.after_batch().with_queued([guest], []).after_batch()
+  }
+
+  // It stores only its name, and a tree of three devices.
+  expect notebook == Notebook { name: "Recipes", tree: notebook.tree } and notebook.tree.size() == 3
+}
