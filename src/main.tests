@@ -248,18 +248,22 @@ fn steps_json(epochs: [Int], under: Str) -> Text {
   "[{steps.join(",")}]"
 }
 
+fn expect_history_of_that_past(client: TestClient, path: Str) {
+  history = "{path}/history"
+  expect client.get("{history}?device=d&since=1").body
+    == `{"epoch":4,"device_key":"k1.5","reads_from":1,"steps":[`
+      + `{"key":"k2.0","under":"k1.5"},{"key":"k3.0","under":"k1.5"}],"next":null}`
+  expect client.get("{history}?device=d").json_at("steps") == steps_json([1, 2, 3], "k1.5")
+  expect client.get("{history}?device=d&since={each(3, 4)}").json_at("steps") == "[]"
+
+  newer = client.get("{history}?device=e")
+  expect newer.int_at("reads_from") == 3 and newer.json_at("steps") == steps_json([3], "k3.1")
+}
+
 test "history has the notebook keys that a device missed, from when it joined" {
   with_server(() => {
     ann = sign_up("ann")
-    history = "{notebook_with_a_past(ann)}/history"
-    expect ann.get("{history}?device=d&since=1").body
-      == `{"epoch":4,"device_key":"k1.5","reads_from":1,"steps":[`
-        + `{"key":"k2.0","under":"k1.5"},{"key":"k3.0","under":"k1.5"}],"next":null}`
-    expect ann.get("{history}?device=d").json_at("steps") == steps_json([1, 2, 3], "k1.5")
-    expect ann.get("{history}?device=d&since={each(3, 4)}").json_at("steps") == "[]"
-
-    newer = ann.get("{history}?device=e")
-    expect newer.int_at("reads_from") == 3 and newer.json_at("steps") == steps_json([3], "k3.1")
+    expect_history_of_that_past(ann, notebook_with_a_past(ann))
   })
 }
 
@@ -877,6 +881,48 @@ test "whatever is restored, an app that sends `since` is given no label twice an
 
       on_server.expect_devices(ann.get("{path}/devices").body)
     }
+  })
+}
+
+// The last release without shares wrote this in a scene. Ann's first notebook is as
+// `notebook_with_a_past` leaves it, with f queued to join, and its last batch had the idempotency
+// key "r". In her second, a joined and was then removed.
+const data_before_shares = embed "../test/before_shares/"
+
+fn with_data_before_shares(scenario: fn()) {
+  scenarios.run(main, autostart: false, () => {
+    main_host().edit_disk(disk => {
+      for (name, contents) in data_before_shares { disk.files["data/{name}"] = contents }
+    })
+
+    start([])
+    scenario()
+  })
+}
+
+test "in data from before shares, each member reads from when it joined" {
+  with_data_before_shares(() => {
+    ann = log_in("ann")
+    path = "/notebooks/{ann.get("/notebooks").text_at("notebooks.0.id")}"
+    expect ann.get("{path}/devices").body
+      == `{"devices":["c","d","e"],"leaving":[],"joining":["f"],"reads_from":[`
+        + `{"device":"c","from":1},{"device":"d","from":1},{"device":"e","from":3}],"sharing":[]}`
+    expect_history_of_that_past(ann, path)
+    expect run_batch(ann.with_header("idempotency-key", "r"), path).json_at("removed") == `["b"]`
+
+    _ = queue(ann, path, share: [share_with("e", 1)])
+    _ = run_batch(ann, path)
+    expect history_steps(ann, path, "e") == steps_json([1, 2, 3, 4], "k3.1")
+  })
+}
+
+test "if data from before shares ends in an empty epoch, history leaves that out" {
+  with_data_before_shares(() => {
+    ann = log_in("ann")
+    path = "/notebooks/{ann.get("/notebooks").text_at("notebooks.1.id")}"
+    _ = queue(ann, path, join: ["b"], share: [share_with("b", 1)])
+    _ = run_batch(ann, path)
+    expect history_steps(ann, path, "b") == steps_json([1], "k3.1")
   })
 }
 
