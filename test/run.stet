@@ -10,13 +10,22 @@ data Login is Json { name: Text, password: Text }
 data Joined is Json { token: Text }
 data NewNotebook is Json { name: Text }
 data Notebook is Json { id: Text, epoch: Int, device_count: Int }
-data Changes is Json { remove: List<Text>, join: List<Text> }
+data Share is Json { device: Text, from: Int }
+data Changes is Json { remove: List<Text>, join: List<Text>, share: List<Share> = [] }
 data Since is Json { since: Int }
 data Step is Json { key: Text, under: Text }
-data Plan is Json { notebook_key: Text, new_keys: List<Text>, deliveries: List<Step> }
-data Batch is Json { removed: List<Text>, retired_keys: List<Text>, plan: Plan }
+data Plan is Json { epoch: Int, notebook_key: Text, new_keys: List<Text>, deliveries: List<Step> }
+
+data Batch is Json {
+  removed: List<Text>,
+  retired_keys: List<Text>,
+  plan: Plan,
+  shared: List<Share>,
+}
+
 data CatchUp is Json { notebook_key: Text, device_key: Text, steps: List<Step> }
-data Devices is Json { devices: List<Text> }
+data History is Json { device_key: Text, steps: List<Step>, next: Int? }
+data Devices is Json { devices: List<Text>, reads_from: List<Share> }
 
 const max_devices = 5_000
 
@@ -44,8 +53,9 @@ fn full_house(prefix: Str) -> List<Text> {
   List.filled_by(max_devices, i => "{prefix}{i}".pad_end(128, 'x'))
 }
 
-fn run_batch(api: web.Client, id: Str, remove: [Text], join: [Text]) -> Batch {
-  queued = api.post_json<Notebook>("/notebooks/{id}/queue", json.encode(Changes { remove, join }))
+fn run_batch(api: web.Client, id: Str, remove: [Text], join: [Text], share: [Share] = []) -> Batch {
+  changes = json.encode(Changes { remove, join, share })
+  queued = api.post_json<Notebook>("/notebooks/{id}/queue", changes)
   api.post_json<Batch>("/notebooks/{id}/batches", json.encode(Since { since: queued.epoch }))
 }
 
@@ -57,6 +67,40 @@ fn status_of_joining(api: web.Client, id: Str, join: [Text]) -> u16? {
 
 fn new_notebook(api: web.Client) -> Text {
   api.post_json<Notebook>("/notebooks", json.encode(NewNotebook { name: "Recipes" })).id
+}
+
+fn shares_from(from: Int, devices: [Text]) -> List<Share> {
+  devices.sorted().map(device => Share { device, from })
+}
+
+// Shares 2,501 old keys with each device of a full notebook.
+fn share_a_long_history(api: web.Client) {
+  (id, devices) = (new_notebook(api), copy full_house("d")[1..])
+  _ = run_batch(api, id, [], ["p"])
+  for _ in 0..1_250 {
+    _ = run_batch(api, id, [], ["q"])
+    _ = run_batch(api, id, ["q"], [])
+  }
+
+  shares = shares_from(1, devices)
+  batch = run_batch(api, id, [], devices, shares)
+  ensure(batch.plan.epoch == 2_502 and batch.shared == shares, "one batch applies every share")
+
+  pages: List<(Int, Size, Int?)> = [(0, 1_000, 1_000), (1_000, 1_000, 2_000), (2_000, 501, none)]
+  for device in devices.first_items(2) + devices.last_items(2) + ["p"] {
+    for (since, size, next) in pages {
+      page =
+        api.get_json<History>("/notebooks/{id}/history?device={device}&since={since}&limit=1000")
+      steps = List.filled_by(size, i => Step { key: "k{since + 1 + i}.0", under: page.device_key })
+      ensure(page.steps == steps and page.next == next, "the history comes in three pages")
+    }
+  }
+
+  // This is the largest request that changes something with each of its entries.
+  (others, other_shares) = (full_house("e"), shares_from(2_000, full_house("e")))
+  _ = run_batch(api, id, devices + ["p"], others, other_shares)
+  listed = api.get_json<Devices>("/notebooks/{id}/devices")
+  ensure(listed.reads_from == other_shares, "every device is replaced and shared with at once")
 }
 
 // Queues joins in other notebooks until memory is full, and then removes a device.
@@ -113,6 +157,8 @@ fn main() {
 
     ensure(held == thinned.plan.notebook_key, "the device reaches the notebook key")
   }
+
+  share_a_long_history(api)
 
   _ = exec.stop(server, :kill, 0s)
   server = start([exec.EnvVar { name: "STET_MEMORY", value: "192M" }])
