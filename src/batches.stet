@@ -59,12 +59,12 @@ fn save_queued(edit state: State, edit tx: Tx, id: Str, changes: Changes) -> Sum
       and now.may_replace(was)
       and (not was.is_sound() or now.is_sound())
       and now.has_queued(was, changes.remove, changes.join)
+      and (not was.is_sound() or now.has_shared(was, changes.remove, changes.join, changes.share))
   }
 
   viewer = access.writer_for(tx)
   before = access.notebook(state, viewer, id)
-  after = before.with_queued(changes.remove, changes.join)
-      .with_shares(changes.share) catch refusal {
+  after = before.with_changes(changes.remove, changes.join, changes.share) catch refusal {
     fail refused(refusal)
   }
 
@@ -80,6 +80,11 @@ fn save_queued(edit state: State, edit tx: Tx, id: Str, changes: Changes) -> Sum
     prove every device: Device {
       after.leaving.has(device) == before.leaving.has(device)
         and after.joining.has(device) == before.joining.has(device)
+        and after.sharing.get(device) == before.sharing.get(device)
+    }
+
+    prove every device: Device, epoch: Int {
+      after.will_read(device, epoch) == before.will_read(device, epoch)
     }
   }
 
@@ -166,7 +171,8 @@ fn save_batch(edit state: State, edit tx: Tx, id: Str, since: Epoch?) -> BatchRe
   // epoch than the notebook's.
   claim if (old state).own_notebook(tx.user_id, id) is some(was) {
     succeeds
-      == (was.leaving.size + was.joining.size > 0 and (since is none or since == was.tree.epoch))
+      == (was.leaving.size + was.joining.size + was.sharing.size > 0
+        and (since is none or since == was.tree.epoch))
   }
 
   // The app is never given a plan that skips an epoch, or one for an epoch that it has been

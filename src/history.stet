@@ -1,7 +1,9 @@
 // The spec's promises, over any number of changes. This module has only proofs.
 import ./key { Epoch, Key }
+import ./key_tree
 import ./node { Device }
 import ./notebook { Notebook }
+import ./old_keys { PageSize }
 import ./plan { Delivery }
 
 // `saved` is what was stored for one notebook after each change in turn. `State.rules` has every
@@ -37,6 +39,9 @@ pub proof fn nothing_goes_under_a_removed_key(
       every step in found.steps { step.under != label and step.key != label }
     }
   }
+
+  // Nor does history deliver under it.
+  claim every other: Device { tree.own_key(other) != label }
 
   holders_never_change(saved, device, label, held_at, queued_at)
   holders_never_change(saved, device, label, queued_at, now)
@@ -85,6 +90,105 @@ pub proof fn a_catch_up_was_planned(
   claim plan.deliveries(saved[then].tree, step.key.epoch - 1).has(step)
 
   was_always_due(saved, step, then, now)
+}
+
+// If a device could ever open a step of any plan or catch-up that delivers a notebook key, it was
+// allowed to read that epoch when the step was given. Nothing goes under a notebook key, so an old
+// one that was shared opens no other.
+pub proof fn plans_give_no_earlier_key(
+  saved: [Notebook],
+  step: Delivery,
+  device: Device,
+  given_at: Int,
+  held_at: Int,
+) {
+  require is_history(saved), 0 <= given_at < saved.size, 0 <= held_at < saved.size
+  require plan.is_due(step, saved[given_at].tree) and plan.is_safe(step, saved[given_at].tree, 0)
+
+  claim step.under.serial != 0
+  claim if step.key.serial == 0 and saved[held_at].tree.gives(device, step.under) {
+    saved[given_at].may_read(device, step.key.epoch)
+  }
+
+  holders_never_change(saved, device, step.under, min(given_at, held_at), max(given_at, held_at))
+}
+
+// A step of history can only ever be opened by the device that it's for, which may read that epoch.
+pub proof fn history_gives_no_earlier_key(
+  saved: [Notebook],
+  asker: Device,
+  since: Epoch,
+  limit: PageSize,
+  step: Delivery,
+  device: Device,
+  given_at: Int,
+  held_at: Int,
+) {
+  require is_history(saved), 0 <= given_at < saved.size, 0 <= held_at < saved.size
+  require saved[given_at].tree.own_key(asker) is some(own_key)
+    and old_keys.page(saved[given_at], own_key, since, limit).steps.has(step)
+
+  claim step.under.serial != 0
+  claim if saved[held_at].tree.gives(device, step.under) {
+    device == asker and saved[given_at].may_read(device, step.key.epoch)
+  }
+
+  key_tree.own_keys_are_private(saved[given_at].tree)
+  holders_never_change(saved, device, step.under, min(given_at, held_at), max(given_at, held_at))
+}
+
+// If an earlier epoch really had a notebook key, and a member may read it, that key is on the page
+// or after its `next`. `a_remaining_device_catches_up` covers the current key.
+pub proof fn history_misses_no_key(
+  saved: [Notebook],
+  device: Device,
+  since: Epoch,
+  limit: PageSize,
+  then: Int,
+  now: Int,
+) {
+  require is_history(saved), 0 <= then <= now < saved.size
+  require since < saved[then].tree.epoch < saved[now].tree.epoch
+  require saved[then].tree.top is not none, saved[now].may_read(device, saved[then].tree.epoch)
+
+  spec wanted = key.notebook_key(saved[then].tree.epoch)
+  claim saved[now].tree.own_key(device) is some(own_key)
+    and (old_keys.page(saved[now], own_key, since, limit).steps
+        .has(Delivery { key: wanted, under: own_key })
+      or (old_keys.page(saved[now], own_key, since, limit).next is some(next)
+        and since < next < wanted.epoch))
+
+  empty_epochs_are_right(saved, then, now)
+}
+
+// History leaves out just the epochs in which the notebook had no devices.
+pub proof fn empty_epochs_are_right(saved: [Notebook], then: Int, now: Int) {
+  require is_history(saved), 0 <= then <= now < saved.size, saved[then].tree.epoch > 0
+  decreases now
+
+  claim saved[then].tree.epoch <= saved[now].tree.epoch
+  claim saved[now].has_key_for(saved[then].tree.epoch) == (saved[then].tree.top is not none)
+
+  if then < now { empty_epochs_are_right(saved, then, now - 1) }
+}
+
+// What a member is due to read, it may read from the next batch on, until its removal is queued.
+pub proof fn a_share_is_never_lost(
+  saved: [Notebook],
+  device: Device,
+  epoch: Int,
+  then: Int,
+  now: Int,
+) {
+  require is_history(saved), 0 <= then <= now < saved.size
+  require saved[then].tree.includes(device), saved[then].will_read(device, epoch)
+  require every i in then..=now { not saved[i].leaving.has(device) }
+  decreases now
+
+  claim saved[now].tree.includes(device) and saved[now].will_read(device, epoch)
+  claim if saved[now].tree.epoch > saved[then].tree.epoch { saved[now].may_read(device, epoch) }
+
+  if then < now { a_share_is_never_lost(saved, device, epoch, then, now - 1) }
 }
 
 // If a key from the epoch of `then` or before is still in use, it has had the same holders ever

@@ -188,6 +188,21 @@ fn show_history(
 }
 
 fn history_of(notebook: Notebook, device: Device, since: Epoch, limit: PageSize) -> HistoryReply {
+  // Every remaining device is answered, and no other.
+  claim succeeds
+    == (notebook.tree.includes(device)
+      and not notebook.leaving.has(device)
+      and since <= notebook.tree.epoch)
+
+  claim if succeeds {
+    notebook.tree.own_key(device) is some(own_key)
+      and result.epoch == notebook.tree.epoch
+      and result.device_key == own_key.label()
+      and result.reads_from == notebook.reads_from(own_key)
+      and result.steps == steps_of(old_keys.page(notebook, own_key, since, limit).steps)
+      and result.next == old_keys.page(notebook, own_key, since, limit).next
+  }
+
   check_has_happened(notebook.tree, since)
   check_is_not_leaving(notebook, device)
   own_key = notebook.tree.own_key(device) else fail not_a_member()

@@ -30,6 +30,9 @@ pub fn KeyTree.own_key(self, device: Device) -> Key? { @top?.own_key(device) }
 
 // Every device's at once, since `own_key` searches the whole tree.
 pub fn KeyTree.own_keys(self) -> Map<Device, Key> {
+  claim every device: Device { result.has(device) == @includes(device) }
+  claim every device, label in result { @is_own_key(device, label) }
+
   Map.of(@leaves(), leaf => (leaf.device, leaf.key))
 }
 
@@ -171,4 +174,21 @@ pub spec fn KeyTree.makes_few_keys(
   // two for each branch whose key one of them knew.
   for_removals = min(was.leaves_in(leaving) * was.height(), 2 * was.branches_above(leaving))
   made <= for_removals + for_joins
+}
+
+// Each member has one own key, which nobody else holds.
+pub proof fn own_keys_are_private(tree: KeyTree) {
+  require tree.is_sound()
+
+  claim every device: Device, label: Key {
+    tree.is_own_key(device, label) == (tree.own_key(device) == label)
+  } by {
+    if tree.top is some(top) { node.has_one_own_key(top, device) }
+  }
+
+  claim every device: Device, other: Device, label: Key {
+    if tree.is_own_key(device, label) and tree.gives(other, label) { other == device }
+  } by {
+    if tree.top is some(top) { node.own_key_is_private(top, device, label) }
+  }
 }

@@ -54,6 +54,9 @@ pub fn Node.has(self, device: Device) -> Bool {
 }
 
 pub fn Node.own_key(self, device: Device) -> Key? {
+  claim (result is not none) == @includes(device)
+  claim if result is some(key) { @has_leaf(device, key) }
+
   match self {
     :leaf(leaf) => if leaf.device == device { leaf.key } else { none }
     :branch(branch) => branch.taller.own_key(device) else branch.shorter.own_key(device)
@@ -276,7 +279,7 @@ pub spec fn Node.has_branch(self, key: Key) -> Bool {
 
 // Whether a branch has this key, and has the key `side` directly below it.
 pub spec fn Node.has_side(self, key: Key, side: Key) -> Bool {
-  claim if result { key.epoch <= @key().epoch }
+  claim if result { key.epoch <= @key().epoch and @copies_of(side) > 0 }
 
   :branch(branch) = self else return false
   (branch.key == key and (branch.taller.key() == side or branch.shorter.key() == side))
@@ -452,6 +455,20 @@ pub proof fn has_one_own_key(tree: Node, device: Device) {
       has_one_own_key(branch.taller, device)
       has_one_own_key(branch.shorter, device)
     }
+  }
+}
+
+// No other device holds a device's own key.
+pub proof fn own_key_is_private(tree: Node, device: Device, key: Key) {
+  claim every other: Device {
+    if tree.has_leaf(device, key) and tree.has_node(key, other, true) {
+      other == device or tree.copies_of(key) > 1
+    }
+  }
+
+  if tree is :branch(branch) {
+    own_key_is_private(branch.taller, device, key)
+    own_key_is_private(branch.shorter, device, key)
   }
 }
 

@@ -43,11 +43,33 @@ pub type Refusal =
 
 pub type ShareRefusal = future_epoch | leaving | not_a_member
 
+// Returns the notebook with all of one request queued.
+pub fn Notebook.with_changes(
+  self,
+  removals: [Device],
+  joins: [Device],
+  shares: [Share],
+) -> Notebook {
+  claim if succeeds {
+    result.has_queued(self, removals, joins) and result.may_replace(self)
+  }
+
+  claim if succeeds and @is_sound() { result.has_shared(self, removals, joins, shares) }
+
+  @with_queued(removals, joins).with_shares(shares)
+}
+
 // Returns the notebook with these changes queued, the removals first. Removing a device that's
 // only queued to join cancels its join. Any removal drops the device's queued share.
 pub fn Notebook.with_queued(self, removals: [Device], joins: [Device]) -> Notebook {
   claim if succeeds and @is_sound() { result.is_sound() }
   claim if succeeds { result.has_queued(self, removals, joins) }
+  claim if succeeds { identical(result.tree, @tree) and result.has_same_past(self) }
+  claim if succeeds {
+    every device: Device {
+      result.sharing.get(device) == if removals.has(device) { none } else { @sharing.get(device) }
+    }
+  }
 
   // Nothing stands in the way of removing a notebook's devices, even if it's full.
   claim if @is_sound() and joins.is_empty() and removals.all(device => @knows(device)) { succeeds }
@@ -86,12 +108,38 @@ pub data Share { device: Device, from: BatchEpoch }
 
 // Returns the notebook with these shares queued, apart from those that would add nothing.
 pub fn Notebook.with_shares(take self, shares: [Share]) -> Notebook {
+  claim if succeeds {
+    identical(result, Notebook { ..self, sharing: result.sharing })
+  }
+
+  claim if succeeds and @is_sound() { result.is_sound() }
+  claim succeeds == shares.all(share => share.from <= @tree.epoch + 1 and @will_have(share.device))
+
+  claim if succeeds and @is_sound() {
+    every device: Device, epoch: Int {
+      result.will_read(device, epoch)
+        == (@will_read(device, epoch) or covers(shares, device, epoch))
+    }
+  }
+
   if shares.is_empty() { return self }
+  proof if @is_sound() { key_tree.own_keys_are_private(@tree) }
   own_keys = @tree.own_keys()
   coming = @tree.epoch + 1
   var sharing = copy @sharing
 
   for at, share in shares {
+    invariant if @is_sound() {
+      every device, from in sharing { @gains_by(device, from) }
+    }
+
+    invariant if @is_sound() {
+      every device: Device, epoch: Int {
+        (@will_read_anyway(device, epoch) or (sharing.get(device) is some(from) and from <= epoch))
+          == (@will_read(device, epoch) or covers(shares[..at], device, epoch))
+      }
+    }
+
     if share.from > coming { fail Refusal.share(at, :future_epoch) }
     unshared = if @joining.has(share.device) {
       coming
@@ -115,7 +163,8 @@ pub fn Notebook.after_batch(self) -> Notebook {
   claim if @is_sound() { result.is_sound() and result.tree.follows(@tree, @leaving) }
   claim result.tree.keeps_own_keys(@tree, @leaving) and result.tree.keeps_sides(@tree)
   claim result.tree.makes_few_keys(@tree, @leaving, @joining.size)
-  claim result.leaving.is_empty() and result.joining.is_empty()
+  claim result.leaving.is_empty() and result.joining.is_empty() and result.sharing.is_empty()
+  claim if @is_sound() { result.extends_past_of(self) }
 
   claim every device: Device {
     result.tree.includes(device)
@@ -124,6 +173,10 @@ pub fn Notebook.after_batch(self) -> Notebook {
 
   proof if @tree.top is some(top) { node.leaves_add_up(top, @leaving) }
   tree = @tree.after_batch(@leaving, @joining.keys())
+  proof if @is_sound() {
+    key_tree.own_keys_are_private(@tree)
+    key_tree.own_keys_are_private(tree)
+  }
 
   // An empty epoch is noted as it ends, so that one which an older release began is noted too.
   var empty_epochs = copy @empty_epochs
@@ -134,8 +187,32 @@ pub fn Notebook.after_batch(self) -> Notebook {
 
 // The shares that are in effect once the batch has made this tree.
 fn Notebook.shared_in(self, tree: KeyTree) -> Map<Key, Epoch> {
+  claim every label, _ in result {
+    any device: Device { tree.is_own_key(device, label) }
+  }
+
+  claim if tree.is_sound() {
+    every device: Device, label: Key {
+      if tree.is_own_key(device, label) {
+        result.get(label) == (@sharing.get(device) else @shared.get(label))
+      }
+    }
+  }
+
+  proof if tree.is_sound() { key_tree.own_keys_are_private(tree) }
   var shared = Map<Key, Epoch>()
-  for leaf in tree.leaves() {
+  leaves = tree.leaves()
+  for at, leaf in leaves {
+    invariant every label, from in shared {
+      any device: Device {
+        tree.is_own_key(device, label) and (@sharing.get(device) else @shared.get(label)) == from
+      }
+    }
+
+    invariant every done in leaves[..at] {
+      if @sharing.has(done.device) or @shared.has(done.key) { shared.has(done.key) }
+    }
+
     from = @sharing.get(leaf.device) else @shared.get(leaf.key) else continue
     shared[leaf.key] = from
   }
@@ -147,6 +224,42 @@ fn Notebook.shared_in(self, tree: KeyTree) -> Map<Key, Epoch> {
 
 pub spec fn Notebook.knows(self, device: Device) -> Bool {
   @tree.includes(device) or @joining.has(device)
+}
+
+// Whether the device is a member once the queue has run.
+pub spec fn Notebook.will_have(self, device: Device) -> Bool {
+  @joining.has(device) or (@tree.includes(device) and not @leaving.has(device))
+}
+
+// Whether the device is a member, and the epoch is no earlier than its `reads_from`.
+pub spec fn Notebook.may_read(self, device: Device, epoch: Int) -> Bool {
+  @tree.own_key(device) is some(own_key) and @reads_from(own_key) <= epoch
+}
+
+// Whether it's due to be so once the queue has run.
+pub spec fn Notebook.will_read(self, device: Device, epoch: Int) -> Bool {
+  @will_read_anyway(device, epoch) or (@sharing.get(device) is some(from) and from <= epoch)
+}
+
+// The same, leaving out the queued shares.
+spec fn Notebook.will_read_anyway(self, device: Device, epoch: Int) -> Bool {
+  if @joining.has(device) { return epoch > @tree.epoch }
+  @may_read(device, epoch) and not @leaving.has(device)
+}
+
+// Whether a share from this epoch is worth queuing.
+spec fn Notebook.gains_by(self, device: Device, from: Epoch) -> Bool {
+  @will_have(device) and not @will_read_anyway(device, from)
+}
+
+spec fn covers(shares: [Share], device: Device, epoch: Int) -> Bool {
+  any share in shares { share.device == device and share.from <= epoch }
+}
+
+// Whether the epoch has begun, and has a notebook key.
+pub spec fn Notebook.has_key_for(self, epoch: Int) -> Bool {
+  1 <= epoch <= @tree.epoch
+    and if epoch == @tree.epoch { @tree.top is not none } else { not @empty_epochs.has(epoch) }
 }
 
 pub spec fn Notebook.size_after_batch(self) -> Int { @tree.size() - @leaving.size + @joining.size }
@@ -174,12 +287,33 @@ pub spec fn Notebook.has_queued(
   }
 }
 
+// After the batch, a device will read just what this request gives it, and what it was already due
+// unless the request removes it.
+pub spec fn Notebook.has_shared(
+  self,
+  before: Notebook,
+  removals: [Device],
+  joins: [Device],
+  shares: [Share],
+) -> Bool {
+  every device: Device, epoch: Int {
+    @will_read(device, epoch)
+      == (covers(shares, device, epoch)
+        or (joins.has(device) and epoch > before.tree.epoch)
+        or (before.will_read(device, epoch) and not removals.has(device)))
+  }
+}
+
 // The tree is sound, only its devices are leaving, and none that's staying is queued to join. It
-// has at most 5,000 devices, both now and once the queue has run.
+// has at most 5,000 devices, both now and once the queue has run. It stores no share that adds
+// nothing, and none for a device that has gone.
 pub spec fn Notebook.is_sound(self) -> Bool {
   @tree.is_sound()
     and @tree.size() <= 5_000
     and @size_after_batch() <= 5_000
+    and (every device, from in @sharing { @gains_by(device, from) })
+    and (every own_key, from in @shared { @tree.uses(own_key) and from < own_key.epoch })
+    and (every epoch in @empty_epochs { epoch < @tree.epoch })
     and (every device in @leaving { @tree.includes(device) })
     and every device in @joining { @leaving.has(device) or not @tree.includes(device) }
 }
@@ -193,11 +327,17 @@ pub proof fn has_few_levels(notebook: Notebook) {
   if notebook.tree.top is some(top) { node.is_low(top) }
 }
 
-// What may be saved in place of `before`: the same tree with no queued removal dropped, or else the
-// tree that follows from running all of its queue.
+// What may be saved in place of `before`: the same tree, with no queued removal or staying member's
+// share dropped, or else the tree that follows from running all of its queue.
 pub spec fn Notebook.may_replace(self, before: Notebook) -> Bool {
   if identical(@tree, before.tree) {
-    every device in before.leaving { @leaving.has(device) }
+    @has_same_past(before)
+      and (every device in before.leaving { @leaving.has(device) })
+      and every device: Device, epoch: Int {
+        if @tree.includes(device) and not @leaving.has(device) and before.will_read(device, epoch) {
+          @will_read(device, epoch)
+        }
+      }
   } else {
     @is_batch_of(before)
   }
@@ -210,9 +350,21 @@ pub spec fn Notebook.is_batch_of(self, before: Notebook) -> Bool {
     and @tree.makes_few_keys(before.tree, before.leaving, before.joining.size)
     and @leaving.is_empty()
     and @joining.is_empty()
+    and @sharing.is_empty()
+    and @extends_past_of(before)
     and every device: Device {
       @tree.includes(device)
         == (before.joining.has(device)
           or (before.tree.includes(device) and not before.leaving.has(device)))
     }
+}
+
+pub spec fn Notebook.has_same_past(self, before: Notebook) -> Bool {
+  identical(@shared, before.shared) and identical(@empty_epochs, before.empty_epochs)
+}
+
+// Each device reads just what it was due to, and no earlier epoch gains or loses its key.
+pub spec fn Notebook.extends_past_of(self, before: Notebook) -> Bool {
+  (every device: Device, epoch: Int { @may_read(device, epoch) == before.will_read(device, epoch) })
+    and every epoch in 0..=before.tree.epoch { @has_key_for(epoch) == before.has_key_for(epoch) }
 }

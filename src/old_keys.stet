@@ -13,12 +13,54 @@ pub data Page { steps: List<Delivery>, next: Epoch? }
 
 // The oldest keys after epoch `since` that the member with this own key may read.
 pub fn page(notebook: Notebook, own_key: Key, since: Epoch, limit: PageSize) -> Page {
+  claim has_just(result.steps, notebook, own_key, since, result.next else notebook.tree.epoch)
+  claim result.steps.size <= limit
+
+  // So following `next` comes to an end, and never to an empty page.
+  claim if result.next is some(next) {
+    result.steps.size == limit
+      and next == result.steps[limit - 1].key.epoch
+      and any epoch: Epoch { epoch > next and is_old_key_for(notebook, own_key, epoch) }
+  }
+
   var steps = List<Delivery>()
   for epoch in max(since + 1, notebook.reads_from(own_key))..notebook.tree.epoch {
+    invariant steps.size <= limit and has_just(steps, notebook, own_key, since, epoch - 1)
+
     if notebook.empty_epochs.has(epoch) { continue }
     if steps.size == limit { return Page { steps, next: steps[limit - 1].key.epoch } }
     steps.push(Delivery { key: key.notebook_key(epoch), under: own_key })
   }
 
   Page { steps, next: none }
+}
+
+// The terms that claims use.
+
+spec fn is_old_key_for(notebook: Notebook, own_key: Key, epoch: Int) -> Bool {
+  notebook.reads_from(own_key) <= epoch < notebook.tree.epoch and notebook.has_key_for(epoch)
+}
+
+// The steps deliver just the member's old keys after `since` and up to `last`, oldest first.
+spec fn has_just(
+  steps: [Delivery],
+  notebook: Notebook,
+  own_key: Key,
+  since: Epoch,
+  last: Int,
+) -> Bool {
+  (every step in steps {
+    step.under == own_key
+      and step.key.serial == 0
+      and since < step.key.epoch <= last
+      and is_old_key_for(notebook, own_key, step.key.epoch)
+  })
+    and (every epoch: Epoch {
+      if since < epoch <= last and is_old_key_for(notebook, own_key, epoch) {
+        any step in steps { step.key.epoch == epoch }
+      }
+    })
+    and every j in 0..steps.size {
+      every i in 0..j { steps[i].key.epoch < steps[j].key.epoch }
+    }
 }
