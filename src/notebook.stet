@@ -178,6 +178,18 @@ pub fn Notebook.after_batch(self) -> Notebook {
     key_tree.own_keys_are_private(tree)
   }
 
+  prove if @is_sound() {
+    every device: Device, own_key: Key {
+      if tree.is_own_key(device, own_key) {
+        if @joining.has(device) {
+          own_key.epoch == tree.epoch
+        } else {
+          @tree.is_own_key(device, own_key)
+        }
+      }
+    }
+  }
+
   // An empty epoch is noted as it ends, so that one which an older release began is noted too.
   var empty_epochs = copy @empty_epochs
   if @tree.top is none and @tree.epoch > 0 { empty_epochs.add(@tree.epoch) }
