@@ -1,7 +1,7 @@
 # Notes
 
 ## Open questions about the spec
-None.
+- **Should `under=top` use the top key even when that lets a guest read old notes?** The ticket asks for every step under the top key. But every member holds that key, so one with a later `reads_from` could open the others' steps, which rule 12 forbids. The rule is kept: just those steps go under a lower key of the device's. To have them all under the top key, share that history with every member, or else change rule 12.
 
 ## Rules that must always hold
 1. No new key is ever delivered under a key that a removed device knew. Across a restore from a backup, this has the limits that README.md gives.
@@ -19,11 +19,14 @@ None.
 13. Every remaining device can get every notebook key from its `reads_from` on, by history and catch-up together.
 14. An acknowledged share is never lost, unless its device is removed or its join is canceled.
 15. A stored notebook doesn't grow with every batch.
+16. A device that has caught up can open every step of its history, and gets the same notebook keys with `under=top` as with `under=own`.
 
 ## Other rules that a user would notice
 - The caller is the app's own backend, with one account that owns its notebooks. Devices have no accounts, and the app passes their instructions on.
 - A device is removed when its batch runs. Until then its keys still work, and `plan?since=` still delivers under them, so for a stolen device the app should run a batch at once.
-- Catch-up gives only the current notebook key, and skips those that the device missed. History has those, each under the device's own key.
+- Catch-up gives only the current notebook key, and skips those that the device missed. History has those, each under the device's own key unless `under` is `top`.
+- With `under=top`, each step goes under the highest of the device's keys in the tree whose holders may all read that step's epoch. That's the top key if every member may, and at worst the device's own. Only batches change this: a queued share or join doesn't count yet, and a device that's queued to leave still does. So until its batch, a lost device can open the others' steps for the epochs that it may read.
+- `under` has to be exactly `own` or `top`, if it's sent. Any other value, even an empty one, gets 400 `bad_request` with the field `under`, before 404 and 409.
 - A restore from a backup undoes all that was saved since, so a device that was removed in that time is a member again. If the restore lost batches, the app moves to a new notebook.
 - Within one request, removals are queued first, then joins, and then shares. A device that's both removed and joined, or that joins while it's queued to leave, loses all of its keys and gets a new one of its own.
 - A queued removal can't be taken back, and asking for it again isn't an error. Removing a device that's queued to join cancels the join, even if it was going to leave and join again.
