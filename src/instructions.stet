@@ -8,7 +8,7 @@ import ./key { Epoch, Key }
 import ./key_tree { KeyTree }
 import ./node { Device }
 import ./notebook { Notebook }
-import ./old_keys { PageSize }
+import ./old_keys { PageSize, Under }
 import ./plan { Delivery }
 import ./state { database }
 
@@ -163,7 +163,12 @@ fn catch_up_of(notebook: Notebook, device: Device, since: Epoch) -> CatchUpReply
   }
 }
 
-data WantedHistory is http.Query { device: Device, since: Epoch = 0, limit: PageSize = 200 }
+data WantedHistory is http.Query {
+  device: Device,
+  since: Epoch = 0,
+  limit: PageSize = 200,
+  under: Under = :own,
+}
 
 data HistoryReply {
   epoch: Epoch,
@@ -183,11 +188,17 @@ fn show_history(
 ) -> HistoryReply {
   database.read(request, state => {
     notebook = access.notebook(state, access.viewer_for(caller), id)
-    history_of(notebook, wanted.device, wanted.since, wanted.limit)
+    history_of(notebook, wanted.device, wanted.since, wanted.limit, wanted.under)
   })
 }
 
-fn history_of(notebook: Notebook, device: Device, since: Epoch, limit: PageSize) -> HistoryReply {
+fn history_of(
+  notebook: Notebook,
+  device: Device,
+  since: Epoch,
+  limit: PageSize,
+  under: Under,
+) -> HistoryReply {
   // Every remaining device is answered, and no other.
   claim succeeds
     == (notebook.tree.includes(device)
@@ -199,7 +210,14 @@ fn history_of(notebook: Notebook, device: Device, since: Epoch, limit: PageSize)
       and result.epoch == notebook.tree.epoch
       and result.device_key == own_key.label()
       and result.reads_from == notebook.reads_from(own_key)
-      and result.steps == steps_of(old_keys.page(notebook, own_key, since, limit).steps)
+      and result.steps == steps_of(
+        old_keys.put_under(
+          notebook,
+          device,
+          old_keys.page(notebook, own_key, since, limit).steps,
+          under,
+        )
+      )
       and result.next == old_keys.page(notebook, own_key, since, limit).next
   }
 
@@ -212,7 +230,7 @@ fn history_of(notebook: Notebook, device: Device, since: Epoch, limit: PageSize)
     epoch: notebook.tree.epoch,
     device_key: own_key.label(),
     reads_from: notebook.reads_from(own_key),
-    steps: steps_of(page.steps),
+    steps: steps_of(old_keys.put_under(notebook, device, page.steps, under)),
     next: page.next,
   }
 }

@@ -1,8 +1,10 @@
 // The notebook keys of past epochs, which a device needs to read older notes.
 //
-// Each goes under the device's own key. Any other key of the tree may be shared with a device that
-// isn't allowed to read as far back.
+// Each goes under the device's own key, unless the app asks for the top one. Any key but its own
+// may be shared with a device that isn't allowed to read as far back, so a step goes only as far up
+// the tree as all of a key's holders may read it.
 import ./key { Epoch, Key }
+import ./node { Device, Node }
 import ./notebook { Notebook }
 import ./plan { Delivery }
 
@@ -33,6 +35,42 @@ pub fn page(notebook: Notebook, own_key: Key, since: Epoch, limit: PageSize) -> 
   }
 
   Page { steps, next: none }
+}
+
+// Which of its keys a device's history is asked to go under.
+pub type Under = own | top
+
+// Takes the steps of a member's page, and puts them under the keys that were asked for.
+pub fn put_under(
+  notebook: Notebook,
+  device: Device,
+  steps: [Delivery],
+  under: Under,
+) -> List<Delivery> {
+  match under {
+    :own => copy steps
+    :top => raised(notebook, notebook.tree.top else panic("it has a member"), device, steps)
+  }
+}
+
+// Moves each step up to the device's highest key in this part of the tree whose holders may all
+// read it.
+fn raised(notebook: Notebook, top: Node, device: Device, steps: [Delivery]) -> List<Delivery> {
+  :branch(branch) = top else return copy steps
+  side = if branch.taller.has(device) { branch.taller } else { branch.shorter }
+  from = all_read_from(notebook, top)
+  raised(notebook, side, device, steps).map(step => {
+    if step.key.epoch >= from { Delivery { ..step, under: branch.key } } else { step }
+  })
+}
+
+// The earliest epoch that every holder of this node's key may read.
+fn all_read_from(notebook: Notebook, top: Node) -> Epoch {
+  match top {
+    :leaf(leaf) => notebook.reads_from(leaf.key)
+    :branch(branch) =>
+      max(all_read_from(notebook, branch.taller), all_read_from(notebook, branch.shorter))
+  }
 }
 
 // The terms that claims use.
