@@ -216,16 +216,45 @@ pub fn App.expect_catch_up(self, device: Text, since: Int, reply: Str) {
   expect found.steps.map(step => step.key).sorted() == lacked.keys().sorted()
 }
 
-pub fn App.expect_history(self, device: Text, since: Int, limit: Size, reply: Str) {
-  member = @members[device]
+fn App.holders_of(self, label: Text) -> List<Text> {
+  @members.keys().filter(device => @known_at(device, @epoch).has(label))
+}
+
+// Of the device's keys in the tree, the one that most devices hold, if all of them may read the
+// epoch.
+fn App.widest_key(self, device: Text, epoch: Int) -> Text {
+  held = @known_at(device, @epoch).intersection(@in_use).keys()
+  allowed = held.filter(label => {
+    label != @notebook_key and @holders_of(label).all(each => @members[each].reads_from <= epoch)
+  })
+
+  allowed.max_by(label => @holders_of(label).size) else panic("it may read its own history")
+}
+
+// Whichever key a step goes under, its device can open it, and none that may not read it can.
+fn App.expect_only_readers_to_open(self, device: Text, steps: [Step]) {
+  for step in steps {
+    openers = @holders_of(step.under)
+    expect openers.has(device)
+    expect openers.all(each => @members[each].reads_from <= @made_in[step.key])
+  }
+}
+
+pub fn App.expect_history(self, device: Text, since: Int, limit: Size, under: Str, reply: Str) {
+  (member, found) = (@members[device], json.decode<History>(reply))
+  @expect_only_readers_to_open(device, found.steps)
+
   due = @old_notebook_keys.filter(
     label => @made_in[label] > since and @made_in[label] >= member.reads_from
   )
-  expect json.decode<History>(reply) == History {
+  expect found == History {
     epoch: @epoch,
     device_key: member.own_key,
     reads_from: member.reads_from,
-    steps: due.first_items(limit).map(label => Step { key: label, under: member.own_key }),
+    steps: due.first_items(limit).map(label => Step {
+      key: label,
+      under: if under == "top" { @widest_key(device, @made_in[label]) } else { member.own_key },
+    }),
     next: if due.size > limit { @made_in[due[limit - 1]] } else { none },
   }
 }

@@ -730,11 +730,13 @@ fn expect_to_catch_up(client: TestClient, path: Str, app: App, device: Text, sin
 }
 
 fn expect_history(client: TestClient, path: Str, app: App, device: Text, since: Int, limit: Size) {
-  reply = client.get("{path}/history?device={device}&since={since}&limit={limit}")
-  app.expect_no_retired_key_is_used(reply.body)
-  match app.catch_up_refusal(device) {
-    some(code) => expect reply.text_at("error") == code
-    none => app.expect_history(device, since, limit, reply.body)
+  for (query, under) in [("", "own"), ("&under=top", "top")] {
+    reply = client.get("{path}/history?device={device}&since={since}&limit={limit}{query}")
+    app.expect_no_retired_key_is_used(reply.body)
+    match app.catch_up_refusal(device) {
+      some(code) => expect reply.text_at("error") == code
+      none => app.expect_history(device, since, limit, under, reply.body)
+    }
   }
 }
 
@@ -841,6 +843,26 @@ test "when callers share and run batches at once, the earliest share wins, and n
 
     expect ann.get("{path}/history?device=e").int_at("reads_from") == 1
     expect ann.get("{path}/history?device=f").int_at("reads_from") == 2
+  })
+}
+
+test "history that's asked for while a guest joins never goes under a key that the guest holds" {
+  with_server(() => {
+    ann = sign_up("ann")
+    path = notebook_with_a_shared_past(ann)
+    _ = queue(ann, path, join: ["guest"])
+    replies = simulate(only: [], () => tasks.map([true, false, false], is_batch => {
+      if is_batch { run_batch(ann, path) } else { ann.get("{path}/history?device=d&under=top") }
+    }))
+
+    for history in replies[1..] {
+      expect history.json_at("steps")
+        == if history.int_at("epoch") == 4 {
+          steps_json([1, 2, 3], "k4.1")
+        } else {
+          steps_json([1, 2, 3, 4], "k1.6")
+        }
+    }
   })
 }
 
@@ -1322,6 +1344,7 @@ fn set_up_customer(name: Str) -> Customer {
   ])
   _ = owner.get("{path}/catch-up?device={name}-phone&since=0")
   _ = owner.get("{path}/history?device={name}-phone&since=0&limit=5")
+  _ = owner.get("{path}/history?device={name}-phone&under=top")
   Customer { people: [owner], leavers: [(spare, spare.new_request("POST", "/logout", ""))] }
 }
 
