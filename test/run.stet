@@ -73,6 +73,40 @@ fn shares_from(from: Int, devices: [Text]) -> List<Share> {
   devices.sorted().map(device => Share { device, from })
 }
 
+fn top_key_of(batch: Batch) -> Text {
+  last = batch.plan.deliveries.first_where(step => step.key == batch.plan.notebook_key)
+  last?.under else panic("the notebook key isn't delivered")
+}
+
+fn top_history(api: web.Client, id: Str, device: Str) -> History {
+  api.get_json<History>("/notebooks/{id}/history?device={device}&under=top&limit=1000")
+}
+
+// Shares 249 old keys with 300 devices, and counts how often the app has to encrypt.
+fn encrypt_each_old_key_once(api: web.Client) {
+  (id, devices) = (new_notebook(api), copy full_house("f")[..300])
+  _ = run_batch(api, id, [], ["p"])
+  for _ in 0..124 {
+    _ = run_batch(api, id, [], ["q"])
+    _ = run_batch(api, id, ["q"], [])
+  }
+
+  batch = run_batch(api, id, [], devices, shares_from(1, devices))
+  ensure(batch.plan.notebook_key == "k250.0", "the epoch is 250")
+  steps = List.filled_by(249, i => Step { key: "k{i + 1}.0", under: top_key_of(batch) })
+  for device in devices + ["p"] {
+    ensure(top_history(api, id, device).steps == steps, "every member gets the same steps")
+  }
+
+  // A guest holds a key on each level, so the others need one beside each of those.
+  _ = run_batch(api, id, [], ["guest"])
+  guest = api.get_json<CatchUp>("/notebooks/{id}/catch-up?device=guest")
+  guest_keys = guest.steps.map(step => step.under)
+  encrypted = Set.of((devices + ["p"]).flat_map(device => top_history(api, id, device).steps))
+  ensure(not encrypted.any(step => guest_keys.has(step.under)), "the guest can open no step")
+  ensure(encrypted.size == 250 * (guest_keys.size - 1), "a key is encrypted once for each level")
+}
+
 // Shares 2,501 old keys with each device of a full notebook.
 fn share_a_long_history(api: web.Client) {
   (id, devices) = (new_notebook(api), copy full_house("d")[1..])
@@ -94,6 +128,9 @@ fn share_a_long_history(api: web.Client) {
       steps = List.filled_by(size, i => Step { key: "k{since + 1 + i}.0", under: page.device_key })
       ensure(page.steps == steps and page.next == next, "the history comes in three pages")
     }
+
+    shared = List.filled_by(1_000, i => Step { key: "k{i + 1}.0", under: top_key_of(batch) })
+    ensure(top_history(api, id, device).steps == shared, "a full page goes under the top key")
   }
 
   // This is the largest request that changes something with each of its entries.
@@ -158,6 +195,7 @@ fn main() {
     ensure(held == thinned.plan.notebook_key, "the device reaches the notebook key")
   }
 
+  encrypt_each_old_key_once(api)
   share_a_long_history(api)
 
   _ = exec.stop(server, :kill, 0s)
