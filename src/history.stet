@@ -3,7 +3,7 @@ import ./key { Epoch, Key }
 import ./key_tree
 import ./node { Device }
 import ./notebook { Notebook }
-import ./old_keys { PageSize }
+import ./old_keys { PageSize, Under }
 import ./plan { Delivery }
 
 // `saved` is what was stored for one notebook after each change in turn. `State.rules` has every
@@ -40,8 +40,10 @@ pub proof fn nothing_goes_under_a_removed_key(
     }
   }
 
-  // Nor does history deliver under it.
-  claim every other: Device { tree.own_key(other) != label }
+  // Nor does history deliver under it, since that only uses keys which its device holds.
+  claim every other: Device {
+    tree.own_key(other) != label and not tree.gives(other, label)
+  }
 
   holders_never_change(saved, device, label, held_at, queued_at)
   holders_never_change(saved, device, label, queued_at, now)
@@ -113,12 +115,14 @@ pub proof fn plans_give_no_earlier_key(
   holders_never_change(saved, device, step.under, min(given_at, held_at), max(given_at, held_at))
 }
 
-// A step of history can only ever be opened by the device that it's for, which may read that epoch.
+// A step of history can only ever be opened by devices that may read that epoch. Unless the top key
+// was asked for, that's just the device that it's for.
 pub proof fn history_gives_no_earlier_key(
   saved: [Notebook],
   asker: Device,
   since: Epoch,
   limit: PageSize,
+  under: Under,
   step: Delivery,
   device: Device,
   given_at: Int,
@@ -126,15 +130,53 @@ pub proof fn history_gives_no_earlier_key(
 ) {
   require is_history(saved), 0 <= given_at < saved.size, 0 <= held_at < saved.size
   require saved[given_at].tree.own_key(asker) is some(own_key)
-    and old_keys.page(saved[given_at], own_key, since, limit).steps.has(step)
+    and old_keys.put_under(
+      saved[given_at],
+      asker,
+      old_keys.page(saved[given_at], own_key, since, limit).steps,
+      under,
+    ).has(step)
 
   claim step.under.serial != 0
   claim if saved[held_at].tree.gives(device, step.under) {
-    device == asker and saved[given_at].may_read(device, step.key.epoch)
+    (device == asker or under is :top) and saved[given_at].may_read(device, step.key.epoch)
   }
 
   key_tree.own_keys_are_private(saved[given_at].tree)
   holders_never_change(saved, device, step.under, min(given_at, held_at), max(given_at, held_at))
+}
+
+// A device that was offline since `then` can open every step of its history once it has caught up:
+// it had the key at the time, or its catch-up leads there. `old_keys.put_under` claims that it gets
+// the same notebook keys whatever they go under.
+pub proof fn a_caught_up_device_opens_its_history(
+  saved: [Notebook],
+  device: Device,
+  since: Epoch,
+  limit: PageSize,
+  under: Under,
+  step: Delivery,
+  then: Int,
+  now: Int,
+) {
+  require is_history(saved), 0 <= then <= now < saved.size
+  require saved[now].tree.own_key(device) is some(own_key)
+    and old_keys.put_under(
+      saved[now],
+      device,
+      old_keys.page(saved[now], own_key, since, limit).steps,
+      under,
+    ).has(step)
+
+  spec was = saved[then].tree
+  spec tree = saved[now].tree
+  claim tree.gives(device, step.under)
+  claim tree.top is some(top)
+    and plan.catch_up(tree, device, was.epoch) is some(found)
+    and (was.gives(device, step.under)
+      or plan.leads(found.steps, plan.highest_known(top, device, was.epoch), step.under))
+
+  holders_never_change(saved, device, step.under, then, now)
 }
 
 // If an earlier epoch really had a notebook key, and a member may read it, that key is on the page
