@@ -1255,6 +1255,39 @@ test "requests that change nothing don't use up the room that a removal needs" {
   })
 }
 
+// The real limit is 100,000.
+const max_keys = 5
+
+fn main_with_few_keys() -> u8 {
+  serve(saved_state.Options { max_idempotency_keys_per_caller: max_keys }) catch _ { return 1 }
+  0
+}
+
+fn with_few_keys(scenario: fn()) { scenarios.run(main_with_few_keys, scenario) }
+
+fn keyed(client: TestClient, key: Str) -> TestClient { client.with_header("idempotency-key", key) }
+
+fn use_keys(client: TestClient, path: Str, count: Int) {
+  for i in 0..count {
+    expect queue(keyed(client, "used {i}"), path).status() == 200
+  }
+}
+
+test "once an account has used up its keys, a join is refused, and a retry still gets its reply" {
+  with_few_keys(() => {
+    ann = sign_up("ann")
+    path = notebook_of_four(ann)
+    first = queue(keyed(ann, "first"), path, join: ["e"])
+    use_keys(ann, path, max_keys - 1)
+    change_devices(ann, path, remove: ["e", "a"])
+
+    shown = all_that_shows(ann, path)
+    expect queue(keyed(ann, "first"), path, join: ["e"]).body == first.body
+    expect queue(keyed(ann, "new"), path, join: ["f"]).status() == 429
+    expect all_that_shows(ann, path) == shown
+  })
+}
+
 fn disk_writes() -> Int { main_host().edit_disk(disk => disk.changes_tried) }
 
 fn all_that_shows(client: TestClient, path: Str) -> List<Text> {
