@@ -1255,7 +1255,7 @@ test "requests that change nothing don't use up the room that a removal needs" {
   })
 }
 
-// The real limit is 100,000.
+// The real limit is 100,000, which test/run.stet reaches.
 const max_keys = 5
 
 fn main_with_few_keys() -> u8 {
@@ -1285,6 +1285,45 @@ test "once an account has used up its keys, a join is refused, and a retry still
     expect queue(keyed(ann, "first"), path, join: ["e"]).body == first.body
     expect queue(keyed(ann, "new"), path, join: ["f"]).status() == 429
     expect all_that_shows(ann, path) == shown
+  })
+}
+
+test "once an account has used up its keys, a removal and its batch still get through" {
+  with_few_keys(() => {
+    ann = sign_up("ann")
+    path = notebook_of_four(ann)
+    use_keys(ann, path, max_keys)
+
+    for _ in 0..2 {
+      queued = queue(keyed(ann, "q"), path, remove: ["a"])
+      expect queued.status() == 200 and queued.int_at("queued_removals") == 1
+    }
+
+    expect run_batch(keyed(ann, "r"), path).status() == 429
+    expect run_batch(keyed(ann, "r"), path, since: 1).json_at("removed") == `["a"]`
+
+    power_loss()
+    start([])
+    _ = queue(ann, path, remove: ["b"])
+    expect run_batch(keyed(ann, "r"), path, since: 1).text_at("error") == "wrong_epoch"
+    expect ann.get(path).int_at("epoch") == 2
+    expect ann.get("{path}/devices").json_at("leaving") == `["b"]`
+  })
+}
+
+// The emptied notebook is tiny, but the reply is larger than the writes that no longer fit.
+test "a removal's batch gets through when the disk has room for it, but not for its reply" {
+  with_server(() => {
+    ann = sign_up("ann")
+    (path, devices) = notebook_of_hundreds(ann)
+    (other_path, _) = notebook_of_hundreds(ann)
+    _ = queue(ann, path, remove: devices)
+
+    set_free_bytes(0)
+    for device in devices[..20] { _ = queue(ann, other_path, remove: [device]) }
+
+    batch = run_batch(keyed(ann, "r"), path, since: 1)
+    expect batch.status() == 200 and batch.int_at("removed.size") == 500
   })
 }
 

@@ -3,13 +3,14 @@
 import exec
 import json { Json }
 import settings
+import tasks
 import unix
 import web
 
 data Login is Json { name: Text, password: Text }
 data Joined is Json { token: Text }
 data NewNotebook is Json { name: Text }
-data Notebook is Json { id: Text, epoch: Int, device_count: Int }
+data Notebook is Json { id: Text, epoch: Int, device_count: Int, queued_removals: Int }
 data Share is Json { device: Text, from: Int }
 data Changes is Json { remove: List<Text>, join: List<Text>, share: List<Share> = [] }
 data Since is Json { since: Int }
@@ -59,10 +60,12 @@ fn run_batch(api: web.Client, id: Str, remove: [Text], join: [Text], share: [Sha
   api.post_json<Batch>("/notebooks/{id}/batches", json.encode(Since { since: queued.epoch }))
 }
 
+fn status_of_post(api: web.Client, path: Url, body: Str) -> u16? {
+  api.send(path, web.Request { method: "POST", body: :bytes("application/json", body) }).status()
+}
+
 fn status_of_joining(api: web.Client, id: Str, join: [Text]) -> u16? {
-  body = json.encode(Changes { remove: [], join })
-  request = web.Request { method: "POST", body: :bytes("application/json", body) }
-  api.send("/notebooks/{id}/queue", request).status()
+  status_of_post(api, "/notebooks/{id}/queue", json.encode(Changes { remove: [], join }))
 }
 
 fn new_notebook(api: web.Client) -> Text {
@@ -160,12 +163,106 @@ fn remove_when_memory_is_full(api: web.Client) {
   ensure(run_batch(api, id, devices[..1], []).removed == devices[..1], "the device is removed")
 }
 
-fn main() {
+fn sign_up(name: Str) -> web.Client {
   url = settings.url("URL") else panic("URL isn't set")
-  var api = web.Client { site: web.site(url) }, server = start()
-  login = Login { name: "ann", password: "a long password" }
+  var api = web.Client { site: web.site(url) }
+  login = Login { name, password: "a long password" }
   token = api.post_json<Joined>("/join", json.encode(login)).token
   api.auth = web.bearer_from_secret(copy token, url)
+  api
+}
+
+fn keyed(api: web.Client, key: Str) -> web.Client {
+  web.Client { ..api, headers: [("idempotency-key", key)] }
+}
+
+fn queue_keyed(api: web.Client, key: Str, id: Str, remove: [Text], join: [Text]) -> Notebook {
+  changes = json.encode(Changes { remove, join })
+  keyed(api, key).post_json<Notebook>("/notebooks/{id}/queue", changes)
+}
+
+fn run_keyed_batch(api: web.Client, key: Str, id: Str, since: Int) -> Batch {
+  keyed(api, key).post_json<Batch>("/notebooks/{id}/batches", json.encode(Since { since }))
+}
+
+// Removes a device as README.md advises, with a new key for each request, and retries the first.
+fn remove_with_keys(api: web.Client, id: Str, device: Text, since: Int) {
+  for _ in 0..2 {
+    queued = queue_keyed(api, "remove {device}", id, [device], [])
+    ensure(queued.queued_removals == 1, "the keyed removal is queued")
+  }
+
+  batch = run_keyed_batch(api, "batch for {device}", id, since)
+  ensure(batch.removed == [device], "the keyed batch removes the device")
+}
+
+fn remove_after_a_day_of_keys(api: web.Client) {
+  id = new_notebook(api)
+  _ = run_batch(api, id, [], ["a", "b", "c", "d"])
+  first = queue_keyed(api, "first", id, [], ["e"])
+  _ = tasks.map_index(99_999, max_tasks: 32, i => queue_keyed(api, "{i}", id, [], []).epoch)
+  ensure(status_of_joining(keyed(api, "f"), id, ["f"]) == 429, "an account has 100,000 keys")
+
+  remove_with_keys(api, id, "a", since: 1)
+  _ = run_batch(api, id, ["e"], [])
+  ensure(queue_keyed(api, "first", id, [], ["e"]) == first, "the join's retry gets its reply")
+  again = status_of_post(api, "/notebooks/{id}/batches", "")
+  ensure(again == 409, "neither join is queued")
+}
+
+// Fills notebooks with 300 devices until a request is refused for lack of room.
+fn fill_memory(api: web.Client) {
+  devices = List.filled_by(300, i => "d{i}".pad_end(36, 'x'))
+  for id in List.filled_by(4_000, _ => new_notebook(api)) {
+    var status = status_of_joining(api, id, devices)
+    if status == 200 { status = status_of_post(api, "/notebooks/{id}/batches", "") }
+    if status == 507 { return }
+    ensure(status == 200, "a notebook is filled until memory is full")
+  }
+
+  panic("memory didn't fill")
+}
+
+// With memory short, an account that has 1,000 keys is given no more.
+fn remove_with_keys_when_memory_is_full() {
+  variables = [
+    exec.EnvVar { name: "DATA", value: "full" },
+    exec.EnvVar { name: "STET_MEMORY", value: "192M" },
+  ]
+
+  var server = start(variables)
+  (api, stranger) = (sign_up("ann"), sign_up("bo"))
+  (id, busy) = (new_notebook(api), new_notebook(api))
+  _ = run_batch(api, id, [], List.filled_by(300, i => "d{i}"))
+  _ = run_batch(api, busy, [], ["p"])
+  for epoch in 1..=500 by 2 {
+    _ = queue_keyed(api, "queue {epoch}", busy, [], ["q"])
+    _ = run_keyed_batch(api, "batch {epoch}", busy, since: epoch)
+    _ = queue_keyed(api, "queue {epoch + 1}", busy, ["q"], [])
+    _ = run_keyed_batch(api, "batch {epoch + 1}", busy, since: epoch + 1)
+  }
+
+  fill_memory(stranger)
+  ensure(status_of_joining(keyed(api, "e"), id, ["e"]) == 507, "a keyed join is refused")
+  remove_with_keys(api, id, "d0", since: 1)
+
+  _ = exec.stop(server, :kill, 0s)
+  server = start(variables)
+  kept = api.get_json<Notebook>("/notebooks/{id}")
+  ensure(kept.epoch == 2 and kept.device_count == 299, "the removal is kept")
+  remove_with_keys(api, id, "d1", since: 2)
+  _ = exec.stop(server, :kill, 0s)
+}
+
+fn main() {
+  remove_with_keys_when_memory_is_full()
+
+  var server = start([exec.EnvVar { name: "DATA", value: "keys" }])
+  remove_after_a_day_of_keys(sign_up("ann"))
+  _ = exec.stop(server, :kill, 0s)
+
+  server = start()
+  api = sign_up("ann")
   id = new_notebook(api)
 
   (first, second) = (full_house("a"), full_house("b"))
