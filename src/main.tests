@@ -1327,6 +1327,61 @@ test "a removal's batch gets through when the disk has room for it, but not for 
   })
 }
 
+// A write to a notebook, where `route` is "queue" or "batches".
+data Write { route: Text, body: Text, must_get_through: Bool }
+
+fn draw_write(edit rng: random.Rng, shown: Reply) -> Write {
+  epoch = shown.int_at("epoch")
+  if rng.below(3) == 0 {
+    since = draw_since(edit rng, epoch)
+    must_get_through = since is not none and shown.int_at("queued_removals") > 0
+    return Write { route: "batches", body: batch_json(since), must_get_through }
+  }
+
+  devices: List<Text> = ["a", "b", "c", "e"]
+  remove = devices.filter(_ => rng.below(4) == 0)
+  join = devices.filter(_ => rng.below(6) == 0)
+  share = devices.filter(_ => rng.below(10) == 0).map(device => share_with(device, from: 1))
+  Write {
+    route: "queue",
+    body: changes_json(remove, join, share),
+    must_get_through: not remove.is_empty() and join.is_empty() and share.is_empty(),
+  }
+}
+
+fn Write.send(self, client: TestClient, path: Str) -> Reply {
+  client.post("{path}/{@route}", @body)
+}
+
+// Bo sends no keys, so his notebook shows what each of Ann's writes would do without one.
+test "a new key never stops a removal, and any other write is refused or has its key remembered" (
+  seed: Int,
+) {
+  with_few_keys(() => {
+    (ann, bo) = (sign_up("ann"), sign_up("bo"))
+    (path, twin) = (notebook_of_four(ann), notebook_of_four(bo))
+    var rng = random.new(seed)
+    for round in 0..40 {
+      write = draw_write(edit rng, ann.get(path))
+      writer = if rng.below(4) == 0 { ann } else { keyed(ann, "{round}") }
+      reply = write.send(writer, path)
+      if reply.status() == 429 {
+        expect not write.must_get_through
+      } else {
+        expect reply.body.replace(path.trim_prefix("/notebooks/"), twin.trim_prefix("/notebooks/"))
+          == write.send(bo, twin).body
+      }
+
+      // A key is remembered if another request can't use it.
+      if reply.status() == 200 and writer != ann and not write.must_get_through {
+        expect create_notebook(writer, "Trips").text_at("error") == "key_reused"
+      }
+
+      expect all_that_shows(ann, path)[1..] == all_that_shows(bo, twin)[1..]
+    }
+  })
+}
+
 fn disk_writes() -> Int { main_host().edit_disk(disk => disk.changes_tried) }
 
 fn all_that_shows(client: TestClient, path: Str) -> List<Text> {
