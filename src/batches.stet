@@ -28,9 +28,35 @@ pub fn add_routes(edit router: http.Router<Text>) {
 data Changes is Json { remove: List<Device> = [], join: List<Device> = [], share: List<Share> = [] }
 
 fn queue(caller: SignedIn<Text>, request: Request, id: Str, changes: Changes) -> Response {
+  // A join or a share is never saved without its key, since a retry would repeat it.
+  claim before queue_without_key(_, _, removals) {
+    not removals.is_empty() and changes == Changes { remove: removals }
+  }
+
   database.write(request, caller, (state, tx) => {
     http.json_of(200, save_queued(edit state, edit tx, id, changes))
-  })
+  }) catch refusal {
+    if not (changes.only_removes() and may_be_for_key(refusal, request)) { fail refusal }
+    http.json_of(200, queue_without_key(caller, id, changes.remove))
+  }
+}
+
+fn Changes.only_removes(self) -> Bool {
+  not @remove.is_empty() and @join.is_empty() and @share.is_empty()
+}
+
+// Whether the store may have refused a write just because it couldn't remember its idempotency key.
+// It doesn't refuse a repeat in these ways, so a key that it has remembered is never bypassed.
+fn may_be_for_key(refusal: error.Error, request: Request) -> Bool {
+  request.header("idempotency-key") is not none
+    and refusal.had_no_effect()
+    and (refusal.server_kind() is :too_many_keys or refusal.status == 507)
+}
+
+// Unlike `database.write`, `database.change` ignores the request's key.
+fn queue_without_key(caller: SignedIn<Text>, id: Str, removals: [Device]) -> Summary {
+  changes = Changes { remove: removals }
+  database.change(caller, (state, tx) => save_queued(edit state, edit tx, id, changes))
 }
 
 fn save_queued(edit state: State, edit tx: Tx, id: Str, changes: Changes) -> Summary {
@@ -142,7 +168,11 @@ fn run_batch(
   since = if sent.bytes.is_empty() { none } else { body.read().since }
   response = database.write(request, caller, (state, tx) => {
     http.json_of(200, save_batch(edit state, edit tx, id, since))
-  })
+  }) catch refusal {
+    carried_out = since else fail refusal
+    if not may_be_for_key(refusal, request) { fail refusal }
+    return http.json_of(200, run_without_key(caller, id, carried_out, refusal))
+  }
 
   // A retry is given the stored reply, whose keys may since have been retired by a removal.
   if response.is_repeat and not is_from_latest_batch(response, access.viewer_for(caller), id) {
@@ -151,6 +181,22 @@ fn run_batch(
   }
 
   response
+}
+
+// `since` keeps a retry from running a second batch. One that removes nobody gets `refusal`.
+fn run_without_key(
+  caller: SignedIn<Text>,
+  id: Str,
+  since: Epoch,
+  refusal: error.Error,
+) -> BatchReply {
+  claim if succeeds { result.removed.size > 0 and result.plan.since == since }
+
+  database.change(caller, (state, tx) => {
+    reply = save_batch(edit state, edit tx, id, since)
+    if reply.removed.is_empty() { fail refusal }
+    reply
+  })
 }
 
 fn is_from_latest_batch(stored: Response, viewer: access.Viewer, id: Str) -> Bool {
