@@ -1327,6 +1327,54 @@ test "a removal's batch gets through when the disk has room for it, but not for 
   })
 }
 
+test "whatever fails, the retry of a removal whose key was remembered doesn't remove it again" {
+  with_few_keys(() => {
+    ann = sign_up("ann")
+    path = notebook_of_four(ann)
+    first = queue(keyed(ann, "q"), path, remove: ["a"])
+    change_devices(ann, path, join: ["a"])
+    use_keys(ann, path, max_keys - 1)
+
+    // The retries share their turn at the disk with writes that may fail.
+    replies = simulate(() => tasks.map_index(4, i => {
+      if i % 2 == 0 {
+        queue(ann, path, join: ["e{i}"])
+      } else {
+        queue(keyed(ann, "q"), path, remove: ["a"])
+      }
+    }))
+
+    for retry in [replies[1], replies[3]] {
+      if retry.end is :status(200) { expect retry.body == first.body }
+    }
+
+    expect queue(keyed(ann, "q"), path, remove: ["b"]).text_at("error") == "key_reused"
+    expect ann.get(path).int_at("queued_removals") == 0
+  })
+}
+
+test "whatever fails, retries at once under forgotten keys lose no removal, and run one batch" {
+  with_few_keys(() => {
+    ann = sign_up("ann")
+    path = notebook_of_four(ann)
+    use_keys(ann, path, max_keys)
+    replies = simulate(() => tasks.map(["a", "b"], device => {
+      queued = queue(keyed(ann, device), path, remove: [device])
+      (device, queued, run_batch(keyed(ann, "r"), path, since: 1))
+    }))
+
+    power_loss()
+    start([])
+    (saved, epoch) = (ann.get("{path}/devices"), ann.get(path).int_at("epoch"))
+    expect epoch <= 2 and replies.count(((_, _, ran)) => ran.end is :status(200)) <= epoch - 1
+    for (device, queued, _) in replies {
+      if queued.end is :status(200) {
+        expect texts_at(saved, "leaving").has(device) or not texts_at(saved, "devices").has(device)
+      }
+    }
+  })
+}
+
 // A write to a notebook, where `route` is "queue" or "batches".
 data Write { route: Text, body: Text, must_get_through: Bool }
 
