@@ -1509,6 +1509,47 @@ test "no route changes a notebook for a body that it can't follow in full" {
   })
 }
 
+fn expect_bad_request(reply: Reply) {
+  expect reply.status() == 400 and reply.text_at("error") == "bad_request"
+}
+
+test "a deletion whose query names a device doesn't delete the notebook" {
+  with_server(() => {
+    ann = sign_up("ann")
+    path = notebook_of_four(ann)
+    shown = all_that_shows(ann, path)
+    for query in ["device=a", "remove=a", "x"] {
+      expect_bad_request(ann.delete("{path}?{query}"))
+      expect_bad_request(ann.delete("/notebooks/unknown?{query}"))
+      expect anonymous().delete("{path}?{query}").status() == 401
+    }
+
+    expect all_that_shows(ann, path) == shown
+    expect ann.delete("{path}?").status() == 204
+  })
+}
+
+test "a write with a query is refused, and a read ignores what it doesn't take" {
+  with_server(() => {
+    ann = sign_up("ann")
+    path = notebook_of_four(ann)
+    for body in [`{}`, `{"join":["e"]}`] {
+      expect_bad_request(ann.post("{path}/queue?remove=a", body))
+    }
+
+    expect run_batch(ann, path).text_at("error") == "nothing_queued"
+    expect_bad_request(ann.post("/notebooks?name=x", `{"name":"y"}`))
+    expect ann.get("/notebooks").int_at("notebooks.size") == 1
+
+    _ = queue(ann, path, join: ["e"])
+    expect_bad_request(ann.post("{path}/batches?remove=a", `{"since":1}`))
+    expect ann.post("{path}/batches?remove=a&since=1", "").body
+      == `{"error":"bad_request","message":"since: belongs in the body, not in the query",`
+        + `"field":"since"}`
+    expect ann.get("{path}?x=1").int_at("epoch") == 1
+  })
+}
+
 fn set_up_customer(name: Str) -> Customer {
   (owner, spare) = (sign_up(name), log_in(name))
   path = "/notebooks/{create_notebook(owner, "{name}'s recipes").text_at("id")}"
