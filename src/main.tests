@@ -1468,25 +1468,30 @@ const sample_fields: List<(Text, Text)> = [
   ("share", `[{"device":"e","from":1}]`),
   ("since", "1"),
   ("epoch", "1"),
+  ("password", `"ann password"`),
 ]
 
 table fields_taken_by(route: Str) -> List<Text> {
   "POST /notebooks"             => ["name"]
   "POST /notebooks/:id/queue"   => ["remove", "join", "share"]
   "POST /notebooks/:id/batches" => ["since"]
+  "DELETE /me"                  => ["password"]
   else                          => []
+}
+
+fn fitting_fields(route: Str) -> List<(Text, Text)> {
+  sample_fields.filter(((name, _)) => fields_taken_by(route).has(name))
+}
+
+fn object_of(fields: [(Text, Text)]) -> Text {
+  "\{{fields.map(((name, value)) => "\"{name}\":{value}").join(",")}}"
 }
 
 // Bodies that a route can't follow in full. Most are right but for one field.
 fn bodies_unfit_for(route: Str) -> List<Text> {
-  taken = fields_taken_by(route)
-  fitting = sample_fields.filter(((name, _)) => taken.has(name))
-  strays = sample_fields.filter(((name, _)) => not taken.has(name))
-  with_stray = strays.map(stray => {
-    "\{{(fitting + [stray]).map(((name, value)) => "\"{name}\":{value}").join(",")}}"
-  })
-
-  with_stray + ["[", `["a"]`, "remove=a"]
+  fitting = fitting_fields(route)
+  strays = sample_fields.filter(field => not fitting.has(field))
+  strays.map(stray => object_of(fitting + [stray])) + ["[", `["a"]`, "remove=a"]
 }
 
 // This finds each route by itself.
@@ -1547,6 +1552,49 @@ test "a write with a query is refused, and a read ignores what it doesn't take" 
       == `{"error":"bad_request","message":"since: belongs in the body, not in the query",`
         + `"field":"since"}`
     expect ann.get("{path}?x=1").int_at("epoch") == 1
+  })
+}
+
+// Every route that writes, apart from signing up, in and out. That includes any that's added later.
+fn data_writing_routes() -> List<(Text, Text)> {
+  served_routes().filter(((method, pattern)) => {
+    method != "GET" and pattern is not "/join" | "/login" | "/logout"
+  })
+}
+
+const odd_queries: List<Text> = ["x", "x=", "=", "=a", "&", "?", "%ff", "%", "a=1&a=2", "device=a"]
+
+test "no route writes for a request with a query, whatever else is right or wrong with it" {
+  with_server(() => {
+    queries = odd_queries + sample_fields.map(((name, _)) => "{name}=1")
+    var careless = Set<Text>()
+    for (method, pattern) in data_writing_routes() {
+      _ = send_login("/join", "ann")  // An earlier route may have deleted her.
+      ann = log_in("ann")
+      path = notebook_of_four(ann)
+      _ = queue(ann, path, join: ["e"])
+      route = "{method} {pattern}"
+      (target, fitting) =
+        (pattern.replace("/notebooks/:id", path), object_of(fitting_fields(route)))
+
+      writes = disk_writes()
+      for query in queries {
+        expect anonymous().call(method, "{target}?{query}", fitting).status() == 401
+        replies = [
+          ann.call(method, "{target}?{query}", fitting),
+          ann.call(method, "{target}?{query}", `{"stray":1}`),
+          ann.call(method, "{target}?{query}", ""),
+          ann.call(method, "{pattern.replace(":id", "unknown")}?{query}", fitting),
+        ]
+
+        are_refused = replies.all(reply => reply.status() == 400 and reply.contains("bad_request"))
+        if not are_refused or disk_writes() > writes { careless.add(route) }
+      }
+
+      if ann.call(method, "{target}?", fitting).status() >= 300 { careless.add(route) }
+    }
+
+    expect careless.keys() == []
   })
 }
 
