@@ -38,7 +38,8 @@
 - A queue request's body may be 2 MiB, and any other 64 KiB. A larger one gets 413, so thousands of long names that JSON escapes may need several requests.
 - Device names are compared byte for byte, and a removed device's name may be used again.
 - Each route under `/notebooks` that writes, even a deletion, refuses a body with a field that it doesn't take (400 `unknown_name`), or one that isn't a JSON object (400 `bad_request`). A batch and a deletion may also have no body. These 400s come before 404.
-- A batch gets 400 `bad_request` if its body's `since` isn't a whole number from 0 up, or if its query has a `since`, even an empty one. So does a `since` that has an exponent or is 2^63 or more. The rest of its query is ignored.
+- A write's query is refused before its body is read. Anything after the `?` counts as a parameter, even `&` or `=` alone. `POST /join`, `/login` and `/logout` still ignore theirs.
+- A batch gets 400 `bad_request` if its body's `since` isn't a whole number from 0 up, or if its query has a `since`, even an empty one. So does a `since` that has an exponent or is 2^63 or more.
 - `wrong_epoch` comes after 404, and before `nothing_queued`. A repeat under an idempotency key isn't checked against the epoch again.
 - A batch with an empty queue gets 409 `nothing_queued`. Every other batch replaces the notebook key, and one that has only shares replaces nothing else.
 - The last device may be removed. The notebook key is then null until another joins, and history leaves that epoch out. So a notebook stores one number for each time that it's emptied and filled again.

@@ -9,6 +9,7 @@ import ./access
 import ./instructions { Plan }
 import ./key { Epoch, Key }
 import ./key_tree { KeyTree }
+import ./no_query { NoQuery }
 import ./node { Device }
 import ./notebook { Notebook, Refusal, Share, ShareRefusal }
 import ./notebooks { ReadsFrom, Summary }
@@ -27,7 +28,13 @@ pub fn add_routes(edit router: http.Router<Text>) {
 
 data Changes is Json { remove: List<Device> = [], join: List<Device> = [], share: List<Share> = [] }
 
-fn queue(caller: SignedIn<Text>, request: Request, id: Str, changes: Changes) -> Response {
+fn queue(
+  caller: SignedIn<Text>,
+  request: Request,
+  id: Str,
+  _: NoQuery,
+  changes: Changes,
+) -> Response {
   // A join or a share is never saved without its key, since a retry would repeat it.
   claim before queue_without_key(_, _, removals) {
     not removals.is_empty() and changes == Changes { remove: removals }
@@ -150,7 +157,7 @@ data BatchReply is Json {
 data BatchBody { since: Epoch? }
 BatchBody is Json { null_is_none = false }
 
-// This is only read to be refused, even if it's empty.
+// This is only read to be refused with a hint, even if it's empty.
 data BatchQuery is http.Query { since: Text?? }
 
 fn run_batch(
@@ -158,6 +165,7 @@ fn run_batch(
   request: Request,
   id: Str,
   query: BatchQuery,
+  other_query: http.Later<NoQuery>,
   sent: http.Body,
   body: http.Later<BatchBody>,
 ) -> Response {
@@ -165,6 +173,7 @@ fn run_batch(
     fail error.with_field(error.bad_request("belongs in the body, not in the query"), "since")
   }
 
+  _ = other_query.read()
   since = if sent.bytes.is_empty() { none } else { body.read().since }
   response = database.write(request, caller, (state, tx) => {
     http.json_of(200, save_batch(edit state, edit tx, id, since))

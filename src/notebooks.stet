@@ -5,6 +5,7 @@ import server/private_rows { Private }
 import server/verbs { Verbs }
 import ./access
 import ./key { Epoch }
+import ./no_query { NoQuery }
 import ./node { Device }
 import ./notebook { Name, Notebook }
 import ./state { database }
@@ -45,7 +46,7 @@ pub fn summary(id: Str, of: Notebook) -> Summary {
 
 data NewNotebook is Json { name: Name }
 
-fn create(caller: SignedIn<Text>, request: Request, new: NewNotebook) -> Response {
+fn create(caller: SignedIn<Text>, request: Request, _: NoQuery, new: NewNotebook) -> Response {
   database.write(request, caller, (state, tx) => {
     viewer = access.writer_for(tx)
     (id, made) = (tx.new_id(), Notebook(new.name))
@@ -115,6 +116,7 @@ fn delete(
   caller: SignedIn<Text>,
   request: Request,
   id: Str,
+  _: NoQuery,
   sent: http.Body,
   body: http.Later<NoFields>,
 ) -> Response {
