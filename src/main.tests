@@ -1643,6 +1643,28 @@ test "an old session needs the password to delete the account" {
   })
 }
 
+test "a new session needs the password too, and nothing else, to delete the account" {
+  with_server(() => {
+    ann = sign_up("ann")
+    path = notebook_of_four(ann)
+    for body in [`{"password":"not the password"}`, `{}`, ""] {
+      refused = ann.call("DELETE", "/me", body)
+      expect refused.status() == 403 and refused.text_at("error") == "bad_password"
+    }
+
+    for body in [`{"device":"a"}`, `{"password":"ann password","device":"a"}`] {
+      refused = ann.call("DELETE", "/me", body)
+      expect refused.status() == 400 and refused.text_at("error") == "unknown_name"
+    }
+
+    expect_bad_request(ann.call("DELETE", "/me?device=a", `{"password":"ann password"}`))
+    expect ann.get(path).int_at("device_count") == 4
+
+    expect ann.call("DELETE", "/me", `{"password":"ann password"}`).status() == 204
+    expect ann.get(path).status() == 401
+  })
+}
+
 test "while sign-up is closed, nobody can join, and existing accounts work as before" {
   with_server(() => {
     ann = sign_up("ann")
