@@ -15,3 +15,5 @@ limits src/main.stet
   nobody may use members.add_account, members.sign_up, members.sign_up_and_log_in
   nobody may use members.sign_up_with_identity, members.sign_up_as_guest
   nobody may use members.add_admin_from_env, members.add_admin_from_env_with
+  // This asks for no password, so src/accounts reaches it only by way of members.delete_account.
+  only src/accounts may use members.remove_account

@@ -25,6 +25,9 @@ claim never uses private_rows.read_as except [access.viewer_for, access.writer_f
 // An account is made only while sign-up is open. package.stet rules out the other ways to make one.
 claim before members.sign_up_by_name(_, _) { accounts.is_sign_up_open returned true }
 
+// No session is so new that it can delete its account without the password.
+claim before members.delete_account(password_grace: grace) { grace == 0s }
+
 fn add_routes(edit router: http.Router<Text>) {
   accounts.add_routes(edit router)
   notebooks.add_routes(edit router)

@@ -5,8 +5,8 @@ import tasks
 import server/access_test { Customer }
 import server/request_search
 import server/scenarios {
-  Call, Reply, TestClient, anonymous, as_user, day, kill, main_host, power_loss, run_command,
-  served_routes, start, wait,
+  Call, Reply, TestClient, anonymous, as_user, day, kill, main_host, move_clock, power_loss,
+  run_command, served_routes, start, wait,
 }
 import server/two_worlds
 import ./app_model { App, Share }
@@ -1662,6 +1662,60 @@ test "a new session needs the password too, and nothing else, to delete the acco
 
     expect ann.call("DELETE", "/me", `{"password":"ann password"}`).status() == 204
     expect ann.get(path).status() == 401
+  })
+}
+
+type Encoding = as_json | as_form | as_multipart
+
+fn delete_account(client: TestClient, encoding: Encoding, fields: [(Text, Text)]) -> Reply {
+  match encoding {
+    :as_json => {
+      quoted = fields.map(((name, value)) => (name, json.quote(value)))
+      client.call("DELETE", "/me", object_of(quoted))
+    }
+    :as_form => {
+      pairs = fields.map(((name, value)) => "{name}={value.percent_encode()}")
+      client.call("DELETE", "/me", pairs.join("&"), :form)
+    }
+    :as_multipart => {
+      parts = fields.map(((name, value)) => {
+        "--B\r\nContent-Disposition: form-data; name=\"{name}\"\r\n\r\n{value}\r\n"
+      })
+
+      uploader = client.with_header("content-type", "multipart/form-data; boundary=B")
+      uploader.call_with_bytes("DELETE", "/me", "{parts.join("")}--B--\r\n")
+    }
+  }
+}
+
+test "only its password, sent alone, deletes an account, however it's sent and whenever" {
+  with_server(() => {
+    (ann, bo) = (sign_up("ann"), sign_up("bo"))
+    path = notebook_of_four(ann)
+    encoding = each(Encoding.all)
+    move_clock(each(-1h, 0s, 9m, 11m))
+
+    right: (Text, Text) = ("password", "ann password")
+    wrong: List<List<(Text, Text)>> = [[], [("password", "")], [("password", "bo password")]]
+    writes = disk_writes()
+    for fields in wrong {
+      refused = delete_account(ann, encoding, fields)
+      expect refused.status() == 403 and refused.text_at("error") == "bad_password"
+    }
+
+    strays: List<(Text, Text)> = [("device", "a"), ("name", ""), ("Password", "ann password")]
+    for stray in strays {
+      for fields in wrong.map(some_fields => some_fields + [stray])
+          + [[right, stray], [stray, right]] {
+        refused = delete_account(ann, encoding, fields)
+        expect refused.status() == 400 and refused.text_at("error") == "unknown_name"
+        expect refused.text_at("field") == stray.0
+      }
+    }
+
+    expect disk_writes() == writes and ann.get(path).status() == 200
+    expect delete_account(ann, encoding, [right]).status() == 204
+    expect ann.get(path).status() == 401 and bo.get("/notebooks").status() == 200
   })
 }
 
