@@ -13,7 +13,7 @@
 7. Nobody sees or changes another account's notebooks.
 8. A new device gets no key from before it joined, so joins replace keys too. The only exception is a share, which gives it older notebook keys.
 9. A batch that names an epoch runs only from that epoch, even when several callers send it at once.
-10. A refused batch changes nothing.
+10. A refused request changes nothing.
 11. While sign-up is closed, no account is made.
 12. No instructions, even other devices', let a device open a notebook key from before its `reads_from`. That starts as the epoch of the batch that added it, and only a share lowers it, at its batch. A name that joins again starts afresh.
 13. Every remaining device can get every notebook key from its `reads_from` on, by history and catch-up together.
@@ -21,6 +21,7 @@
 15. A stored notebook doesn't grow with every batch.
 16. A device that has caught up can open every step of its history, and gets the same notebook keys with `under=top` as with `under=own`.
 17. A request that only removes devices, or its batch with `since`, is never refused just because it has a new, valid idempotency key. No other write runs with its key forgotten.
+18. A notebook or an account is deleted only by a request that asks for exactly that, and an account only with its password, however new the session is.
 
 ## Other rules that a user would notice
 - The caller is the app's own backend, with one account that owns its notebooks. Devices have no accounts, and the app passes their instructions on.
@@ -38,6 +39,7 @@
 - A queue request's body may be 2 MiB, and any other 64 KiB. A larger one gets 413, so thousands of long names that JSON escapes may need several requests.
 - Device names are compared byte for byte, and a removed device's name may be used again.
 - Each route under `/notebooks` that writes, even a deletion, refuses a body with a field that it doesn't take (400 `unknown_name`), or one that isn't a JSON object (400 `bad_request`). A batch and a deletion may also have no body. These 400s come before 404.
+- `DELETE /me` takes its `password` as JSON or as a form. Any other field gets its 400 before the password is checked. After five wrong passwords, further tries wait or get 429.
 - A write's query is refused before its body is read. Anything after the `?` counts as a parameter, even `&` or `=` alone. `POST /join`, `/login` and `/logout` still ignore theirs.
 - A batch gets 400 `bad_request` if its body's `since` isn't a whole number from 0 up, or if its query has a `since`, even an empty one. So does a `since` that has an exponent or is 2^63 or more.
 - `wrong_epoch` comes after 404, and before `nothing_queued`. A repeat under an idempotency key isn't checked against the epoch again.

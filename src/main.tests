@@ -1612,14 +1612,23 @@ fn set_up_customer(name: Str) -> Customer {
   Customer { people: [owner], leavers: [(spare, spare.new_request("POST", "/logout", ""))] }
 }
 
+// A test can't guess the password that deletes an account, so this also shows it one that works.
+fn set_up_with_deletion(name: Str) -> Customer {
+  customer = set_up_customer(name)
+  login = json.object().put("name", "{name}-twin").put("password", "{name} password").finish()
+  twin = as_user("{name}-twin").with_login(anonymous().post("/join", login))
+  _ = delete_account(twin, :as_json, [("password", "{name} password")])
+  customer
+}
+
 // This and the next two tests find each route by themselves.
 test "each route keeps customers apart" {
   set_time_limit(5m)
-  access_test.run(with_server, set_up_customer)
+  access_test.run(with_server, set_up_with_deletion)
 }
 
 test "no sequence of requests breaks a rule" (seed: request_search.Seed) {
-  request_search.run(with_server, seed, set_up_customer)
+  request_search.run(with_server, seed, set_up_with_deletion)
 }
 
 test "nobody else can tell that Ann has a notebook" {
