@@ -9,7 +9,7 @@
 3. Every remaining device can reach the current notebook key by following its instructions in order, however long it was offline.
 4. A key shared by several removed devices is replaced only once per batch, and a batch replaces little more of the tree than its changes call for.
 5. The tree stays balanced and within 5,000 devices, so removing one device calls for only a few new keys.
-6. A join or a removal that was acknowledged is never lost, and never done twice.
+6. A join or a removal that was acknowledged is never lost. A key is remembered for 24 hours, and in that time a retry under it never repeats a join or a share, or runs a second batch. It repeats a removal only if its key couldn't be remembered (rule 17).
 7. Nobody sees or changes another account's notebooks.
 8. A new device gets no key from before it joined, so joins replace keys too. The only exception is a share, which gives it older notebook keys.
 9. A batch that names an epoch runs only from that epoch, even when several callers send it at once.
@@ -49,7 +49,7 @@
 - Catch-up and history give 409 `leaving` once a device's removal is queued, and 404 `not_a_member` before its join has run or after its removal has.
 - A plan, a catch-up or a history whose `since` is later than the notebook's epoch gets 409 `future_epoch`.
 - A label means something only within its notebook, and the numbers in labels have gaps.
-- Past batches aren't kept. A repeat under an idempotency key gets the first reply for a day, so the epoch, key and counts in it may be old.
+- Past batches aren't kept. A repeat under an idempotency key gets the first reply for 24 hours, so the epoch, key and counts in it may be old.
 - A repeat of a batch gets 409 `already_done` once a later batch has run or the notebook is deleted, so that it never delivers under a retired key. So does a repeat whose reply wasn't kept: one of over about 1 MB, or of over 2,000 bytes if memory was half full. `plan?since=` then has what's still worth doing, but not `removed` or `retired_keys`.
 - A queue request that changes nothing doesn't save the notebook again, so it needs no room, except for its idempotency key.
 - If its key can't be remembered, a request that only removes devices, or a batch with `since` and a removal, runs as though it had none. A request that names no device, such as `{}`, isn't one that only removes. Any other batch with `since` gets its 404 or 409 if it has one, and otherwise the 429 or 507.

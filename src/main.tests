@@ -1375,6 +1375,36 @@ test "whatever fails, retries at once under forgotten keys lose no removal, and 
   })
 }
 
+test "for 24 hours, a retry repeats no join, share or batch, and after that it's a new request" {
+  with_server(() => {
+    ann = sign_up("ann")
+    path = notebook_of_four(ann)
+    join = changes_json([], ["phone"], [share_with("phone", 1)])
+    first = keyed(ann, "j").post("{path}/queue", join)
+    _ = run_batch(keyed(ann, "r"), path)
+    change_devices(ann, path, remove: ["phone"])
+    _ = queue(ann, path, remove: ["a"])
+    shown = all_that_shows(ann, path)
+
+    restarts = each(false, true)
+    for delay in [23h, 59m] {
+      wait(delay)
+      if restarts {
+        power_loss()
+        start([])
+      }
+
+      later = log_in("ann")
+      expect keyed(later, "j").post("{path}/queue", join).body == first.body
+      expect run_batch(keyed(later, "r"), path).text_at("error") == "already_done"
+      expect all_that_shows(later, path) == shown
+    }
+
+    wait(61m)
+    expect keyed(ann, "j").post("{path}/queue", join).int_at("queued_shares") == 1
+  })
+}
+
 // A write to a notebook, where `route` is "queue" or "batches".
 data Write { route: Text, body: Text, must_get_through: Bool }
 
