@@ -1,8 +1,5 @@
 # Notes
 
-## Open questions about the spec
-- **Should `under=top` use the top key even when that lets a guest read old notes?** The ticket asks for every step under the top key. But every member holds that key, so one with a later `reads_from` could open the others' steps, which rule 12 forbids. The rule is kept: just those steps go under a lower key of the device's. To have them all under the top key, share that history with every member, or else change rule 12.
-
 ## Rules that must always hold
 1. No new key is ever delivered under a key that a removed device knew. Across a restore from a backup, this has the limits that README.md gives.
 2. Removing a device replaces every key that it knew, and none of them ever comes back into use. History gives old notebook keys to remaining devices, and delivers nothing under them.
