@@ -36,6 +36,7 @@ fn queue(
   changes: Changes,
 ) -> Response {
   // A join or a share is never saved without its key, since a retry would repeat it.
+  claim never uses saved_state.Database.change except [queue_without_key]
   claim before queue_without_key(_, _, removals) {
     not removals.is_empty() and changes == Changes { remove: removals }
   }
@@ -169,6 +170,9 @@ fn run_batch(
   sent: http.Body,
   body: http.Later<BatchBody>,
 ) -> Response {
+  // Without its key, only `since` keeps a retry from running a second batch.
+  claim never uses saved_state.Database.change except [run_without_key]
+
   if query.since is not none {
     fail error.with_field(error.bad_request("belongs in the body, not in the query"), "since")
   }
@@ -192,7 +196,7 @@ fn run_batch(
   response
 }
 
-// `since` keeps a retry from running a second batch. One that removes nobody gets `refusal`.
+// A batch that removes nobody isn't saved, and gets `refusal`.
 fn run_without_key(
   caller: SignedIn<Text>,
   id: Str,
