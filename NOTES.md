@@ -50,5 +50,5 @@
 - A repeat of a batch gets 409 `already_done` once a later batch has run or the notebook is deleted, so that it never delivers under a retired key. So does a repeat whose reply wasn't kept: one of over about 1 MB, or of over 2,000 bytes if memory was half full. `plan?since=` then has what's still worth doing, but not `removed` or `retired_keys`.
 - A queue request that changes nothing doesn't save the notebook again, so it needs no room, except for its idempotency key.
 - If its key can't be remembered, a request that only removes devices, or a batch with `since` and a removal, runs as though it had none. A request that names no device, such as `{}`, isn't one that only removes. Any other batch with `since` gets its 404 or 409 if it has one, and otherwise the 429 or 507.
-- When the server is short of room, a request that only queues removals, and a batch that has one, may use a small reserve that all accounts share. A request with a share may not, even if that share adds nothing. Once the reserve has run out, the request gets 507 or 503, saves nothing, and has to be sent again. Each change saves the whole notebook, so on a full disk the reserve lasts for about 3 removals among 500 devices with the longest names, and for none among 4,000. With memory full, joins that are queued beside a removal can hold up its batch until they're canceled. Queued shares make the notebook larger until their batch, so run that soon: with memory full and the longest names, about 3,000 of them can get a removal's batch refused, and 5,000 the removal itself.
+- A request with a share can't use the reserve for removals, even if that share adds nothing.
 - `SIGN_UP` has to be exactly `open` or `closed`, if it's set. Any other value, even an empty one or `Closed`, stops the server before it opens its data.
