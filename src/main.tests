@@ -9,23 +9,16 @@ import server/scenarios {
   run_command, served_routes, start, wait,
 }
 import server/two_worlds
-import ./app_model { App, Share }
+import ./app_model { App }
+import ./scenes/helpers {
+  all_that_shows, batch_json, change_devices, changes_json, create_notebook, disk_writes,
+  expect_bad_request, history_steps, keyed, log_in, new_notebook, notebook_of_four,
+  notebook_with_a_past, queue, run_batch, send_login, share_with, sign_up, steps_json, texts_at,
+}
 
 with scenarios
 
 fn with_server(scenario: fn()) { scenarios.run(main, scenario) }
-
-fn send_login(path: Str, name: Str) -> Reply {
-  anonymous().post(path, "name={name}&password={name}+password", :form)
-}
-
-fn sign_up(name: Str) -> TestClient { as_user(name).with_login(send_login("/join", name)) }
-
-fn log_in(name: Str) -> TestClient { as_user(name).with_login(send_login("/login", name)) }
-
-fn create_notebook(client: TestClient, name: Str) -> Reply {
-  client.post("/notebooks", json.object().put("name", name).finish())
-}
 
 test "a notebook is made once for each idempotency key, even across a crash" {
   with_server(() => {
@@ -66,28 +59,6 @@ test "notebooks are listed in pages, shown and deleted" {
   })
 }
 
-// Makes a notebook, and returns its path.
-fn new_notebook(client: TestClient) -> Text {
-  "/notebooks/{create_notebook(client, "Recipes").text_at("id")}"
-}
-
-fn changes_json(remove: [Text], join: [Text], share: [Share]) -> Text {
-  changes = json.object().put("remove", remove).put("join", join)
-  if share.is_empty() { changes.finish() } else { changes.put("share", share).finish() }
-}
-
-fn queue(
-  client: TestClient,
-  path: Str,
-  remove: [Text] = [],
-  join: [Text] = [],
-  share: [Share] = [],
-) -> Reply {
-  client.post("{path}/queue", changes_json(remove, join, share))
-}
-
-fn share_with(device: Str, from: Int) -> Share { Share { device, from } }
-
 test "queued changes survive a crash" {
   with_server(() => {
     ann = sign_up("ann")
@@ -120,25 +91,6 @@ test "a refused request says which device was wrong, and queues nothing" {
     expect queue(ann, path, join: [each("", "a".repeat(129))]).status() == 400
     expect ann.get("{path}/devices").json_at("joining") == `["phone"]`
   })
-}
-
-fn batch_json(since: Int?) -> Text {
-  if since is some(epoch) { json.object().put("since", epoch).finish() } else { "" }
-}
-
-fn run_batch(client: TestClient, path: Str, since: Int? = none) -> Reply {
-  client.post("{path}/batches", batch_json(since))
-}
-
-fn texts_at(reply: Reply, path: Str) -> List<Text> { json.decode<List<Text>>(reply.json_at(path)) }
-
-// Makes a notebook that's at epoch 1. The own keys of a, b, c and d are k1.1, k1.2, k1.4 and k1.5.
-// Above a and b is k1.3, above c and d is k1.6, and above those is k1.7.
-fn notebook_of_four(client: TestClient) -> Text {
-  path = new_notebook(client)
-  _ = queue(client, path, join: ["a", "b", "c", "d"])
-  expect run_batch(client, path).status() == 200
-  path
 }
 
 test "a batch says what to make, deliver and retire, and its plan survives a crash" {
@@ -228,32 +180,6 @@ test "a device can't catch up before it has joined, or once its removal is queue
   })
 }
 
-fn change_devices(
-  client: TestClient,
-  path: Str,
-  remove: [Text] = [],
-  join: [Text] = [],
-  share: [Share] = [],
-) {
-  expect queue(client, path, remove, join, share).status() == 200
-  expect run_batch(client, path).status() == 200
-}
-
-// Makes a notebook that's at epoch 4. The own keys of c, d and e are k1.4, k1.5 and k3.1.
-fn notebook_with_a_past(client: TestClient) -> Text {
-  path = notebook_of_four(client)
-  change_devices(client, path, remove: ["a"])
-  change_devices(client, path, join: ["e"])
-  change_devices(client, path, remove: ["b"])
-  path
-}
-
-// The JSON of the steps that deliver these epochs' notebook keys.
-fn steps_json(epochs: [Int], under: Str) -> Text {
-  steps = epochs.map(epoch => json.object().put("key", "k{epoch}.0").put("under", under).finish())
-  "[{steps.join(",")}]"
-}
-
 fn expect_history_of_that_past(client: TestClient, path: Str) {
   history = "{path}/history"
   expect client.get("{history}?device=d&since=1").body
@@ -323,10 +249,6 @@ test "a page of history has 200 steps, or from 1 to 1,000" {
       expect ann.get("{history}&limit={limit}").status() == 400
     }
   })
-}
-
-fn history_steps(client: TestClient, path: Str, device: Str) -> Text {
-  client.get("{path}/history?device={device}").json_at("steps")
 }
 
 test "a share survives a crash, takes effect at its batch, and adds nothing to the plan" {
@@ -1265,8 +1187,6 @@ fn main_with_few_keys() -> u8 {
 
 fn with_few_keys(scenario: fn()) { scenarios.run(main_with_few_keys, scenario) }
 
-fn keyed(client: TestClient, key: Str) -> TestClient { client.with_header("idempotency-key", key) }
-
 fn use_keys(client: TestClient, path: Str, count: Int) {
   for i in 0..count {
     expect queue(keyed(client, "used {i}"), path).status() == 200
@@ -1460,12 +1380,6 @@ test "a new key never stops a removal, and any other write is refused or has its
   })
 }
 
-fn disk_writes() -> Int { main_host().edit_disk(disk => disk.changes_tried) }
-
-fn all_that_shows(client: TestClient, path: Str) -> List<Text> {
-  [client.get(path).body, client.get("{path}/devices").body, client.get("{path}/plan").body]
-}
-
 test "a request writes to the disk just when it changes the notebook" (seed: Int) {
   with_server(() => {
     ann = sign_up("ann")
@@ -1542,10 +1456,6 @@ test "no route changes a notebook for a body that it can't follow in full" {
 
     expect careless.keys() == []
   })
-}
-
-fn expect_bad_request(reply: Reply) {
-  expect reply.status() == 400 and reply.text_at("error") == "bad_request"
 }
 
 test "a deletion whose query names a device doesn't delete the notebook" {
