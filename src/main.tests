@@ -5,15 +5,16 @@ import tasks
 import server/access_test { Customer }
 import server/request_search
 import server/scenarios {
-  Call, Reply, TestClient, anonymous, as_user, day, kill, main_host, move_clock, power_loss,
-  run_command, served_routes, start, wait,
+  Call, Reply, TestClient, anonymous, as_user, day, kill, main_host, move_clock, run_command,
+  served_routes, start, wait,
 }
 import server/two_worlds
 import ./app_model { App }
 import ./scenes/helpers {
   all_that_shows, batch_json, change_devices, changes_json, create_notebook, disk_writes,
-  expect_bad_request, history_steps, keyed, log_in, new_notebook, notebook_of_four,
-  notebook_with_a_past, queue, run_batch, send_login, share_with, sign_up, steps_json, texts_at,
+  expect_bad_request, expect_refusal, history_steps, keyed, log_in, new_notebook, notebook_of_four,
+  notebook_with_a_past, queue, restart_after_crash, restart_after_power_loss, run_batch, send_login,
+  share_with, sign_up, steps_json, texts_at,
 }
 
 with scenarios
@@ -22,12 +23,11 @@ fn with_server(scenario: fn()) { scenarios.run(main, scenario) }
 
 test "a notebook is made once for each idempotency key, even across a crash" {
   with_server(() => {
-    ann = sign_up("ann").with_header("idempotency-key", "k")
+    ann = keyed(sign_up("ann"), "k")
     first = create_notebook(ann, "Recipes")
     expect first.status() == 201 and first.text_at("name") == "Recipes"
 
-    kill()
-    start([])
+    restart_after_crash()
     expect create_notebook(ann, "Recipes").text_at("id") == first.text_at("id")
   })
 }
@@ -66,8 +66,7 @@ test "queued changes survive a crash" {
     expect queue(ann, path, join: ["phone", "laptop", "tablet"]).int_at("queued_joins") == 3
     expect queue(ann, path, remove: ["tablet"]).int_at("queued_joins") == 2
 
-    kill()
-    start([])
+    restart_after_crash()
     expect ann.get("{path}/devices").json_at("joining") == `["laptop","phone"]`
   })
 }
@@ -79,11 +78,11 @@ test "a refused request says which device was wrong, and queues nothing" {
     _ = queue(ann, path, join: ["phone"])
 
     stranger = queue(ann, path, remove: ["phone", "fone"])
-    expect stranger.status() == 409 and stranger.text_at("error") == "not_a_member"
+    expect_refusal(stranger, 409, "not_a_member")
     expect stranger.text_at("field") == "remove[1]"
 
     twice = queue(ann, path, join: ["laptop", "phone"])
-    expect twice.status() == 409 and twice.text_at("error") == "already_a_member"
+    expect_refusal(twice, 409, "already_a_member")
     expect twice.text_at("field") == "join[1]"
 
     crowd = List.filled_by(5_000, i => "d{i}")
@@ -110,8 +109,7 @@ test "a batch says what to make, deliver and retire, and its plan survives a cra
         + `{"key":"k2.2","under":"k1.2"},{"key":"k2.3","under":"k2.2"},`
         + `{"key":"k2.3","under":"k1.6"},{"key":"k2.0","under":"k2.3"}]`
 
-    kill()
-    start([])
+    restart_after_crash()
     expect ann.get("{path}/plan?since=1").body == batch.json_at("plan")
     expect ann.get("{path}/devices").body
       == `{"devices":["b","c","d","e"],"leaving":[],"joining":[],"reads_from":[`
@@ -220,7 +218,7 @@ test "history is refused just as catch-up is" {
 
     for (query, status, code) in refusals {
       refused = ann.get("{path}/history?{query}")
-      expect refused.status() == status and refused.text_at("error") == code
+      expect_refusal(refused, status, code)
       expect refused.body == ann.get("{path}/catch-up?{query}").body
     }
   })
@@ -259,8 +257,7 @@ test "a share survives a crash, takes effect at its batch, and adds nothing to t
     expect ann.post("{path}/queue", request).int_at("queued_shares") == 2
     _ = queue(ann, twin, join: ["f"])
 
-    kill()
-    start([])
+    restart_after_crash()
     shares = `[{"device":"e","from":1},{"device":"f","from":2}]`
     expect ann.get("{path}/devices").json_at("sharing") == shares
     expect history_steps(ann, path, "e") == steps_json([3], "k3.1")
@@ -327,7 +324,7 @@ test "a share is checked after the removals and joins, and if it's refused, noth
     ]
 
     for (refused, code, field) in refusals {
-      expect refused.status() == 409 and refused.text_at("error") == code
+      expect_refusal(refused, 409, code)
       expect refused.text_at("field") == field
     }
 
@@ -345,12 +342,11 @@ test "a share has just a device, and a whole number from 1 up" {
     not_epochs: List<Text> = ["0", "-1", `"1"`, "null", "1.5", "1e0", "9223372036854775808"]
     incomplete: List<Text> = [`{"device":"e"}`, `{"from":1}`, `{"device":"","from":1}`, "null"]
     for share in incomplete + not_epochs.map(from => `{"device":"e","from":` + from + "}") {
-      refused = ann.post("{path}/queue", `{"join":["f"],"share":[` + share + "]}")
-      expect refused.status() == 400 and refused.text_at("error") == "bad_request"
+      expect_bad_request(ann.post("{path}/queue", `{"join":["f"],"share":[` + share + "]}"))
     }
 
     stray = ann.post("{path}/queue", `{"share":[{"device":"e","from":1,"to":2}]}`)
-    expect stray.status() == 400 and stray.text_at("error") == "unknown_name"
+    expect_refusal(stray, 400, "unknown_name")
     expect all_that_shows(ann, path) == shown
 
     first = queue(ann, new_notebook(ann), join: ["x"], share: [share_with("x", 1)])
@@ -402,8 +398,7 @@ test "history leaves out an epoch in which the notebook had no devices" {
       and second.json_at("next") == "null"
 
     change_devices(ann, path, join: ["h"])
-    kill()
-    start([])
+    restart_after_crash()
     expect ann.get("{history}&since=3").json_at("steps") == steps_json([4, 6], "k6.1")
   })
 }
@@ -460,10 +455,7 @@ test "history follows the top key through removals, down to the last device's ow
     ann = sign_up("ann")
     path = notebook_with_a_shared_past(ann)
     change_devices(ann, path, remove: ["c"])
-    if each(false, true) {
-      kill()
-      start([])
-    }
+    if each(false, true) { restart_after_crash() }
 
     for device in ["d", "e"] {
       expect top_steps(ann, path, device) == steps_json([1, 2, 3, 4], "k5.1")
@@ -502,7 +494,7 @@ test "any other value of `under` is refused, before 404 and 409" {
     for history in histories {
       for under in ["under=", "under", "under=Top", "under=k4.1", "under=top+", "under=1"] {
         refused = ann.get("{history}&{under}")
-        expect refused.status() == 400 and refused.text_at("error") == "bad_request"
+        expect_bad_request(refused)
         expect refused.text_at("field") == "under"
       }
     }
@@ -524,7 +516,7 @@ test "history under the top key has the same refusals" {
 
     for (query, status, code) in refusals {
       refused = ann.get("{path}/history?{query}&under=top")
-      expect refused.status() == status and refused.text_at("error") == code
+      expect_refusal(refused, status, code)
       expect refused.body == ann.get("{path}/history?{query}").body
     }
   })
@@ -604,7 +596,7 @@ fn queue_some(client: TestClient, path: Str, edit app: App, edit rng: random.Rng
   call = client.new_request("POST", "{path}/queue", changes_json(remove, join, share))
   reply = call.send()
   if app.queue(remove, join, share) is some(code) {
-    expect reply.status() == 409 and reply.text_at("error") == code
+    expect_refusal(reply, 409, code)
     return none
   }
 
@@ -624,7 +616,7 @@ fn run_queued(client: TestClient, path: Str, edit app: App, since: Int?) -> Acce
   call = client.new_request("POST", "{path}/batches", batch_json(since))
   reply = call.send()
   if app.batch_refusal(since) is some(code) {
-    expect reply.status() == 409 and reply.text_at("error") == code
+    expect_refusal(reply, 409, code)
     return none
   }
 
@@ -637,7 +629,7 @@ fn expect_safe_retry(earlier: Accepted, app: App) {
   reply = earlier.call.send()
   app.expect_no_retired_key_is_used(reply.body)
   if earlier.reply.contains("deliveries") and earlier.epoch < app.epoch {
-    expect reply.status() == 409 and reply.text_at("error") == "already_done"
+    expect_refusal(reply, 409, "already_done")
   } else {
     expect reply.body == earlier.reply
   }
@@ -668,11 +660,10 @@ test "an app that goes only by the replies keeps its devices in, and removed one
     path = new_notebook(ann)
     var app = App(), rng = random.new(seed), writes = List<Accepted>()
     for round in 0..30 {
-      writer = ann.with_header("idempotency-key", "{round}")
+      writer = keyed(ann, "{round}")
       accepted = match rng.below(10) {
         0 => {
-          power_loss()
-          start([])
+          restart_after_power_loss()
           none
         }
         1..=5 => queue_some(writer, path, edit app, edit rng)
@@ -707,8 +698,7 @@ test "when callers remove devices and run batches at once, each removal is in ju
 
     batches = replies.filter(reply => reply.status() == 200)
     expect batches.size + replies.count(reply => reply.contains("nothing_queued")) == 3
-    removed =
-      batches.flat_map(batch => json.try_decode<List<Text>>(batch.json_at("removed")) else [])
+    removed = batches.flat_map(batch => texts_at(batch, "removed"))
     expect removed.sorted() == devices
     expect batches.map(batch => batch.int_at("plan.epoch")).sorted()
       == List.filled_by(batches.size, i => i + 2)
@@ -721,8 +711,7 @@ test "whatever fails, an acknowledged removal is kept and a retry doesn't run it
   with_server(() => {
     ann = sign_up("ann")
     path = notebook_of_four(ann)
-    (queuer, runner) =
-      (ann.with_header("idempotency-key", "q"), ann.with_header("idempotency-key", "r"))
+    (queuer, runner) = (keyed(ann, "q"), keyed(ann, "r"))
     (queued, ran) = simulate(() => (queue(queuer, path, remove: ["a"]), run_batch(runner, path)))
 
     saved = ann.get("{path}/devices")
@@ -744,8 +733,7 @@ test "whatever fails, a removal that two callers ask for at once is kept if eith
     path = notebook_of_four(ann)
     replies = simulate(() => tasks.map([1, 2], _ => queue(ann, path, remove: ["a"])))
 
-    power_loss()
-    start([])
+    restart_after_power_loss()
     if replies.any(reply => reply.end is :status(200)) {
       expect ann.get("{path}/devices").json_at("leaving") == `["a"]`
     }
@@ -795,8 +783,7 @@ test "whatever fails, an acknowledged share is kept, and takes effect just when 
     (queued, ran) =
       simulate(() => (queue(ann, path, share: [share_with("e", 1)]), run_batch(ann, path)))
 
-    power_loss()
-    start([])
+    restart_after_power_loss()
     history = ann.get("{path}/history?device=e")
     has_run = history.int_at("epoch") == 5
     expect history.int_at("reads_from") == if has_run { 1 } else { 3 }
@@ -811,7 +798,7 @@ test "a retried batch doesn't deliver under the key of a device that has since b
   with_server(() => {
     ann = sign_up("ann")
     path = notebook_of_four(ann)
-    retrier = ann.with_header("idempotency-key", "r")
+    retrier = keyed(ann, "r")
     _ = queue(ann, path, remove: ["a"])
     expect run_batch(retrier, path).contains(`"under":"k1.2"`)  // That's b's own key.
 
@@ -821,7 +808,7 @@ test "a retried batch doesn't deliver under the key of a device that has since b
 
     retried = run_batch(retrier, path)
     expect not retried.contains(`"under":"k1.2"`)
-    expect retried.status() == 409 and retried.text_at("error") == "already_done"
+    expect_refusal(retried, 409, "already_done")
     expect retried.header("x-already-done") == "1"
     expect ann.get(path).int_at("epoch") == 3
 
@@ -856,7 +843,7 @@ test "a wrong epoch is refused after an unknown notebook, and before an empty qu
     }
 
     empty = run_batch(ann, path, since: 1)
-    expect empty.status() == 409 and empty.text_at("error") == "nothing_queued"
+    expect_refusal(empty, 409, "nothing_queued")
     expect run_batch(sign_up("bo"), path, since: 0).status() == 404
   })
 }
@@ -865,7 +852,7 @@ test "a retry gets the first reply, although the first try has moved the epoch o
   with_server(() => {
     ann = sign_up("ann")
     path = notebook_of_four(ann)
-    retrier = ann.with_header("idempotency-key", "r")
+    retrier = keyed(ann, "r")
     _ = queue(ann, path, remove: ["a"])
     expect run_batch(retrier, path, since: 0).text_at("error") == "wrong_epoch"
     first = run_batch(retrier, path, since: 1)  // The refusal didn't use up the key.
@@ -874,7 +861,7 @@ test "a retry gets the first reply, although the first try has moved the epoch o
     retried = run_batch(retrier, path, since: 1)
     expect retried.status() == 200 and retried.body == first.body
     unkeyed = run_batch(ann, path, since: 1)
-    expect unkeyed.status() == 409 and unkeyed.text_at("error") == "wrong_epoch"
+    expect_refusal(unkeyed, 409, "wrong_epoch")
     expect ann.get("{path}/devices").json_at("leaving") == `["b"]`
 
     expect run_batch(ann, path, since: 2).status() == 200
@@ -942,15 +929,14 @@ test "after a restore that lost a batch, the next one is refused" {
     _ = queue(ann, path, remove: ["d"])
     refused = run_batch(ann, path, since: 2)
     expect not refused.contains(`"under":"k1.3"`)  // a knew that key.
-    expect refused.status() == 409 and refused.text_at("error") == "wrong_epoch"
+    expect_refusal(refused, 409, "wrong_epoch")
     expect refused.text_at("field") == "since" and refused.text_at("message").contains("epoch 1")
 
     shown = ann.get(path)
     expect shown.int_at("epoch") == 1 and shown.text_at("notebook_key") == "k1.0"
     expect shown.int_at("device_count") == 4 and shown.int_at("queued_removals") == 1
 
-    kill()
-    start([])
+    restart_after_crash()
     expect ann.get(path).body == shown.body
   })
 }
@@ -1020,7 +1006,7 @@ test "in data from before shares, each member reads from when it joined" {
       == `{"devices":["c","d","e"],"leaving":[],"joining":["f"],"reads_from":[`
         + `{"device":"c","from":1},{"device":"d","from":1},{"device":"e","from":3}],"sharing":[]}`
     expect_history_of_that_past(ann, path)
-    expect run_batch(ann.with_header("idempotency-key", "r"), path).json_at("removed") == `["b"]`
+    expect run_batch(keyed(ann, "r"), path).json_at("removed") == `["b"]`
 
     _ = queue(ann, path, share: [share_with("e", 1)])
     _ = run_batch(ann, path)
@@ -1045,20 +1031,18 @@ test "a batch whose body or query can't be followed isn't run" {
     _ = queue(ann, path, join: ["e"])
 
     removal = ann.post("{path}/batches", `{"remove":["a"]}`)
-    expect removal.status() == 400 and removal.text_at("error") == "unknown_name"
+    expect_refusal(removal, 400, "unknown_name")
     expect removal.text_at("field") == "remove"
 
     not_objects: List<Text> = ["[", "[]", "null", "1", " "]
     not_epochs: List<Text> = ["-1", `"1"`, "1.5", "null", "true", "[1]"]
     for body in not_objects + not_epochs.map(since => `{"since":` + since + "}") {
-      refused = ann.post("{path}/batches", body)
-      expect refused.status() == 400 and refused.text_at("error") == "bad_request"
+      expect_bad_request(ann.post("{path}/batches", body))
     }
 
     for query in ["since=1", "since=", "since", "since=x", "a=b&%73ince=1", "since=1&since=1"] {
       for body in ["", `{"since":1}`] {
-        refused = ann.post("{path}/batches?{query}", body)
-        expect refused.status() == 400 and refused.text_at("error") == "bad_request"
+        expect_bad_request(ann.post("{path}/batches?{query}", body))
       }
     }
 
@@ -1095,8 +1079,7 @@ test "a device can be removed while the disk is full, though none can join" {
     expect queue(ann, path, remove: devices[..1]).status() == 200
     expect run_batch(ann, path).text_at("removed.0") == devices[0]
 
-    power_loss()
-    start([])
+    restart_after_power_loss()
     expect ann.get("{path}/catch-up?device={devices[0]}").text_at("error") == "not_a_member"
     expect ann.get(path).int_at("device_count") == 500
   })
@@ -1154,8 +1137,7 @@ test "a batch that's refused for lack of room changes nothing, and runs later fr
     expect all_that_shows(ann, path) == shown
 
     set_free_bytes(1 << 30)
-    kill()
-    start([])
+    restart_after_crash()
     expect all_that_shows(ann, path) == shown
     expect run_batch(ann, path, since: 1).text_at("removed.0") == devices[0]
   })
@@ -1222,8 +1204,7 @@ test "once an account has used up its keys, a removal and its batch still get th
     expect run_batch(keyed(ann, "r"), path).status() == 429
     expect run_batch(keyed(ann, "r"), path, since: 1).json_at("removed") == `["a"]`
 
-    power_loss()
-    start([])
+    restart_after_power_loss()
     _ = queue(ann, path, remove: ["b"])
     expect run_batch(keyed(ann, "r"), path, since: 1).text_at("error") == "wrong_epoch"
     expect ann.get(path).int_at("epoch") == 2
@@ -1283,8 +1264,7 @@ test "whatever fails, retries at once under forgotten keys lose no removal, and 
       (device, queued, run_batch(keyed(ann, "r"), path, since: 1))
     }))
 
-    power_loss()
-    start([])
+    restart_after_power_loss()
     (saved, epoch) = (ann.get("{path}/devices"), ann.get(path).int_at("epoch"))
     expect epoch <= 2 and replies.count(((_, _, ran)) => ran.end is :status(200)) <= epoch - 1
     for (device, queued, _) in replies {
@@ -1309,10 +1289,7 @@ test "for 24 hours, a retry repeats no join, share or batch, and after that it's
     restarts = each(false, true)
     for delay in [23h, 59m] {
       wait(delay)
-      if restarts {
-        power_loss()
-        start([])
-      }
+      if restarts { restart_after_power_loss() }
 
       later = log_in("ann")
       expect keyed(later, "j").post("{path}/queue", join).body == first.body
@@ -1598,12 +1575,12 @@ test "a new session needs the password too, and nothing else, to delete the acco
     path = notebook_of_four(ann)
     for body in [`{"password":"not the password"}`, `{}`, ""] {
       refused = ann.call("DELETE", "/me", body)
-      expect refused.status() == 403 and refused.text_at("error") == "bad_password"
+      expect_refusal(refused, 403, "bad_password")
     }
 
     for body in [`{"device":"a"}`, `{"password":"ann password","device":"a"}`] {
       refused = ann.call("DELETE", "/me", body)
-      expect refused.status() == 400 and refused.text_at("error") == "unknown_name"
+      expect_refusal(refused, 400, "unknown_name")
     }
 
     expect_bad_request(ann.call("DELETE", "/me?device=a", `{"password":"ann password"}`))
@@ -1649,7 +1626,7 @@ test "only its password, sent alone, deletes an account, however it's sent and w
     writes = disk_writes()
     for fields in wrong {
       refused = delete_account(ann, encoding, fields)
-      expect refused.status() == 403 and refused.text_at("error") == "bad_password"
+      expect_refusal(refused, 403, "bad_password")
     }
 
     strays: List<(Text, Text)> = [("device", "a"), ("name", ""), ("Password", "ann password")]
@@ -1657,7 +1634,7 @@ test "only its password, sent alone, deletes an account, however it's sent and w
       for fields in wrong.map(some_fields => some_fields + [stray])
           + [[right, stray], [stray, right]] {
         refused = delete_account(ann, encoding, fields)
-        expect refused.status() == 400 and refused.text_at("error") == "unknown_name"
+        expect_refusal(refused, 400, "unknown_name")
         expect refused.text_at("field") == stray.0
       }
     }
@@ -1682,9 +1659,7 @@ test "while sign-up is closed, nobody can join, and existing accounts work as be
       ann.post("/join", `{"name":"eve","password":"eve password"}`),
     ]
 
-    for reply in tries {
-      expect reply.status() == 403 and reply.text_at("error") == "sign_up_closed"
-    }
+    for reply in tries { expect_refusal(reply, 403, "sign_up_closed") }
 
     expect disk_writes() == writes
     expect queue(ann, path, remove: ["a"]).status() == 200

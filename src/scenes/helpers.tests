@@ -1,6 +1,8 @@
 // The requests, notebooks and faults that the scenes in this folder share.
 import json
-import server/scenarios { Reply, TestClient, anonymous, as_user, main_host }
+import server/scenarios {
+  Reply, TestClient, anonymous, as_user, kill, main_host, power_loss, start,
+}
 import ../app_model { Share }
 
 // Requests.
@@ -102,10 +104,23 @@ pub fn all_that_shows(client: TestClient, path: Str) -> List<Text> {
   [client.get(path).body, client.get("{path}/devices").body, client.get("{path}/plan").body]
 }
 
-pub fn expect_bad_request(reply: Reply) {
-  expect reply.status() == 400 and reply.text_at("error") == "bad_request"
+pub fn expect_refusal(reply: Reply, status: Int, code: Str) {
+  expect reply.status() == status and reply.text_at("error") == code
 }
 
+pub fn expect_bad_request(reply: Reply) { expect_refusal(reply, 400, "bad_request") }
+
 // The machine.
+
+pub fn restart_after_crash() {
+  kill()
+  start([])
+}
+
+// This also loses what wasn't synced.
+pub fn restart_after_power_loss() {
+  power_loss()
+  start([])
+}
 
 pub fn disk_writes() -> Int { main_host().edit_disk(disk => disk.changes_tried) }
