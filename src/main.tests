@@ -147,8 +147,7 @@ test "a device that was offline for weeks skips the keys that came and went" {
     before = sign_up("ann")
     path = notebook_of_four(before)
     for (leaving, joining) in [("a", "e"), ("e", "f"), ("f", "g")] {
-      _ = queue(before, path, remove: [leaving], join: [joining])
-      _ = run_batch(before, path)
+      change_devices(before, path, remove: [leaving], join: [joining])
       wait(day * 7)
     }
 
@@ -388,8 +387,7 @@ test "history leaves out an epoch in which the notebook had no devices" {
     ann = sign_up("ann")
     path = notebook_with_a_past(ann)
     change_devices(ann, path, remove: ["c", "d", "e"])
-    _ = queue(ann, path, join: ["g"], share: [share_with("g", 1)])
-    _ = run_batch(ann, path)
+    change_devices(ann, path, join: ["g"], share: [share_with("g", 1)])
 
     history = "{path}/history?device=g"
     (first, second) = (ann.get("{history}&limit=2"), ann.get("{history}&since=2&limit=2"))
@@ -403,23 +401,10 @@ test "history leaves out an epoch in which the notebook had no devices" {
   })
 }
 
-// The same as `notebook_with_a_past`, but e joined with a share from 1. The top key is k4.1.
-fn notebook_with_a_shared_past(client: TestClient) -> Text {
-  path = notebook_of_four(client)
-  change_devices(client, path, remove: ["a"])
-  change_devices(client, path, join: ["e"], share: [share_with("e", 1)])
-  change_devices(client, path, remove: ["b"])
-  path
-}
-
-fn top_steps(client: TestClient, path: Str, device: Str) -> Text {
-  client.get("{path}/history?device={device}&under=top").json_at("steps")
-}
-
 test "with under=top, devices that read as far back get the same steps, and nothing is saved" {
   with_server(() => {
     ann = sign_up("ann")
-    path = notebook_with_a_shared_past(ann)
+    path = notebook_with_a_past(ann, share: [share_with("e", 1)])
     writes = disk_writes()
     for (device, own_key) in [("c", "k1.4"), ("d", "k1.5"), ("e", "k3.1")] {
       history = "{path}/history?device={device}"
@@ -440,7 +425,8 @@ test "with under=top, devices that read as far back get the same steps, and noth
 test "history under the top key has the same pages" {
   with_server(() => {
     ann = sign_up("ann")
-    history = "{notebook_with_a_shared_past(ann)}/history?device=e&under=top&limit=2"
+    path = notebook_with_a_past(ann, share: [share_with("e", 1)])
+    history = "{path}/history?device=e&under=top&limit=2"
     (first, second) = (ann.get(history), ann.get("{history}&since=2"))
     expect first.json_at("steps") == steps_json([1, 2], "k4.1") and first.int_at("next") == 2
     expect second.json_at("steps") == steps_json([3], "k4.1") and second.json_at("next") == "null"
@@ -453,23 +439,23 @@ test "history under the top key has the same pages" {
 test "history follows the top key through removals, down to the last device's own" {
   with_server(() => {
     ann = sign_up("ann")
-    path = notebook_with_a_shared_past(ann)
+    path = notebook_with_a_past(ann, share: [share_with("e", 1)])
     change_devices(ann, path, remove: ["c"])
     if each(false, true) { restart_after_crash() }
 
     for device in ["d", "e"] {
-      expect top_steps(ann, path, device) == steps_json([1, 2, 3, 4], "k5.1")
+      expect history_steps(ann, path, device, under: "top") == steps_json([1, 2, 3, 4], "k5.1")
     }
 
     change_devices(ann, path, remove: ["e"])
-    expect top_steps(ann, path, "d") == steps_json([1, 2, 3, 4, 5], "k1.5")
+    expect history_steps(ann, path, "d", under: "top") == steps_json([1, 2, 3, 4, 5], "k1.5")
   })
 }
 
 test "history under the top key leaves out an epoch that had no key" {
   with_server(() => {
     ann = sign_up("ann")
-    path = notebook_with_a_shared_past(ann)
+    path = notebook_with_a_past(ann, share: [share_with("e", 1)])
     change_devices(ann, path, remove: ["c", "d", "e"])
     change_devices(ann, path, join: ["g", "h"], share: [share_with("g", 1), share_with("h", 1)])
     for device in ["g", "h"] {
@@ -483,7 +469,7 @@ test "history under the top key leaves out an epoch that had no key" {
 test "any other value of `under` is refused, before 404 and 409" {
   with_server(() => {
     ann = sign_up("ann")
-    path = notebook_with_a_shared_past(ann)
+    path = notebook_with_a_past(ann, share: [share_with("e", 1)])
     histories = [
       "{path}/history?device=d",
       "{path}/history?device=a",
@@ -504,7 +490,7 @@ test "any other value of `under` is refused, before 404 and 409" {
 test "history under the top key has the same refusals" {
   with_server(() => {
     (ann, bo) = (sign_up("ann"), sign_up("bo"))
-    path = notebook_with_a_shared_past(ann)
+    path = notebook_with_a_past(ann, share: [share_with("e", 1)])
     expect bo.get("{path}/history?device=d&under=top").status() == 404
 
     _ = queue(ann, path, remove: ["d"])
@@ -529,14 +515,17 @@ test "a step stays below the top key while a member may not read it" {
     path = notebook_with_a_past(ann)
     hidden_from_e = `[{"key":"k1.0","under":"k1.6"},{"key":"k2.0","under":"k1.6"},`
       + `{"key":"k3.0","under":"k4.1"}]`
-    for device in ["c", "d"] { expect top_steps(ann, path, device) == hidden_from_e }
-    expect top_steps(ann, path, "e") == steps_json([3], "k4.1")
+    for device in ["c", "d"] {
+      expect history_steps(ann, path, device, under: "top") == hidden_from_e
+    }
+
+    expect history_steps(ann, path, "e", under: "top") == steps_json([3], "k4.1")
 
     // Nothing that's only queued counts: not e's share, a guest's join, or e's removal.
     _ = queue(ann, path, join: ["guest"], share: [share_with("e", 1)])
-    expect top_steps(ann, path, "d") == hidden_from_e
+    expect history_steps(ann, path, "d", under: "top") == hidden_from_e
     _ = queue(ann, path, remove: ["e"])
-    expect top_steps(ann, path, "d") == hidden_from_e
+    expect history_steps(ann, path, "d", under: "top") == hidden_from_e
   })
 }
 
@@ -545,7 +534,7 @@ test "a share lets just the steps that it covers go under the top key" {
     ann = sign_up("ann")
     path = notebook_with_a_past(ann)
     change_devices(ann, path, share: [share_with("e", 2)])
-    expect top_steps(ann, path, "d")
+    expect history_steps(ann, path, "d", under: "top")
       == `[{"key":"k1.0","under":"k1.6"},{"key":"k2.0","under":"k4.1"},`
         + `{"key":"k3.0","under":"k4.1"},{"key":"k4.0","under":"k4.1"}]`
   })
@@ -556,9 +545,9 @@ test "a device that's paired with a guest gets older keys under its own" {
     ann = sign_up("ann")
     path = notebook_of_four(ann)
     change_devices(ann, path, remove: ["a"], join: ["a"])
-    expect top_steps(ann, path, "b") == steps_json([1], "k1.2")
-    expect top_steps(ann, path, "c") == steps_json([1], "k1.6")
-    expect top_steps(ann, path, "a") == "[]"
+    expect history_steps(ann, path, "b", under: "top") == steps_json([1], "k1.2")
+    expect history_steps(ann, path, "c", under: "top") == steps_json([1], "k1.6")
+    expect history_steps(ann, path, "a", under: "top") == "[]"
   })
 }
 
@@ -759,7 +748,7 @@ test "when callers share and run batches at once, the earliest share wins, and n
 test "history that's asked for while a guest joins never goes under a key that the guest holds" {
   with_server(() => {
     ann = sign_up("ann")
-    path = notebook_with_a_shared_past(ann)
+    path = notebook_with_a_past(ann, share: [share_with("e", 1)])
     _ = queue(ann, path, join: ["guest"])
     replies = simulate(only: [], () => tasks.map([true, false, false], is_batch => {
       if is_batch { run_batch(ann, path) } else { ann.get("{path}/history?device=d&under=top") }
@@ -802,8 +791,7 @@ test "a retried batch doesn't deliver under the key of a device that has since b
     _ = queue(ann, path, remove: ["a"])
     expect run_batch(retrier, path).contains(`"under":"k1.2"`)  // That's b's own key.
 
-    _ = queue(ann, path, remove: ["b"])
-    _ = run_batch(ann, path)
+    change_devices(ann, path, remove: ["b"])
     _ = queue(ann, path, join: ["e"])
 
     retried = run_batch(retrier, path)
@@ -1008,8 +996,7 @@ test "in data from before shares, each member reads from when it joined" {
     expect_history_of_that_past(ann, path)
     expect run_batch(keyed(ann, "r"), path).json_at("removed") == `["b"]`
 
-    _ = queue(ann, path, share: [share_with("e", 1)])
-    _ = run_batch(ann, path)
+    change_devices(ann, path, share: [share_with("e", 1)])
     expect history_steps(ann, path, "e") == steps_json([1, 2, 3, 4], "k3.1")
   })
 }
@@ -1018,8 +1005,7 @@ test "if data from before shares ends in an empty epoch, history leaves that out
   with_data_before_shares(() => {
     ann = log_in("ann")
     path = "/notebooks/{ann.get("/notebooks").text_at("notebooks.1.id")}"
-    _ = queue(ann, path, join: ["b"], share: [share_with("b", 1)])
-    _ = run_batch(ann, path)
+    change_devices(ann, path, join: ["b"], share: [share_with("b", 1)])
     expect history_steps(ann, path, "b") == steps_json([1], "k3.1")
   })
 }
@@ -1060,8 +1046,7 @@ fn set_free_bytes(count: Int) {
 fn notebook_of_hundreds(client: TestClient) -> (Text, List<Text>) {
   path = new_notebook(client)
   devices = List.filled_by(500, i => "d{i}".pad_end(128, 'x'))
-  _ = queue(client, path, join: devices)
-  expect run_batch(client, path).status() == 200
+  change_devices(client, path, join: devices)
   (path, devices)
 }
 

@@ -70,16 +70,16 @@ pub fn new_notebook(client: TestClient) -> Text {
 // Above a and b is k1.3, above c and d is k1.6, and above those is k1.7.
 pub fn notebook_of_four(client: TestClient) -> Text {
   path = new_notebook(client)
-  _ = queue(client, path, join: ["a", "b", "c", "d"])
-  expect run_batch(client, path).status() == 200
+  change_devices(client, path, join: ["a", "b", "c", "d"])
   path
 }
 
-// Makes a notebook that's at epoch 4. The own keys of c, d and e are k1.4, k1.5 and k3.1.
-pub fn notebook_with_a_past(client: TestClient) -> Text {
+// Makes a notebook that's at epoch 4. The own keys of c, d and e are k1.4, k1.5 and k3.1, and the
+// top key is k4.1. `share` is queued with e's join, and without one, e reads from 3.
+pub fn notebook_with_a_past(client: TestClient, share: [Share] = []) -> Text {
   path = notebook_of_four(client)
   change_devices(client, path, remove: ["a"])
-  change_devices(client, path, join: ["e"])
+  change_devices(client, path, join: ["e"], share: share)
   change_devices(client, path, remove: ["b"])
   path
 }
@@ -96,8 +96,9 @@ pub fn steps_json(epochs: [Int], under: Str) -> Text {
   "[{steps.join(",")}]"
 }
 
-pub fn history_steps(client: TestClient, path: Str, device: Str) -> Text {
-  client.get("{path}/history?device={device}").json_at("steps")
+pub fn history_steps(client: TestClient, path: Str, device: Str, under: Str? = none) -> Text {
+  option = if under is some(key) { "&under={key}" } else { "" }
+  client.get("{path}/history?device={device}{option}").json_at("steps")
 }
 
 pub fn all_that_shows(client: TestClient, path: Str) -> List<Text> {
