@@ -5,22 +5,22 @@ import tasks
 import server/access_test { Customer }
 import server/request_search
 import server/scenarios {
-  Call, Reply, TestClient, anonymous, as_user, day, kill, main_host, move_clock, run_command,
-  served_routes, start, wait,
+  Reply, TestClient, anonymous, as_user, day, main_host, move_clock, run_command, served_routes,
+  start, wait,
 }
 import server/two_worlds
-import ./app_model { App }
 import ./scenes/helpers {
   all_that_shows, batch_json, change_devices, changes_json, create_notebook, disk_writes,
-  expect_bad_request, expect_refusal, history_steps, keyed, log_in, new_notebook, notebook_of_four,
+  draw_since, expect_bad_request, expect_refusal, keyed, log_in, new_notebook, notebook_of_four,
   queue, restart_after_crash, restart_after_power_loss, run_batch, send_login, share_with, sign_up,
-  steps_json, texts_at,
+  texts_at,
 }
-import ./scenes/history { expect_history_of_that_past }
 
 with scenarios
 
 pub fn with_server(scenario: fn()) { scenarios.run(main, scenario) }
+
+pub fn with_stopped_server(scenario: fn()) { scenarios.run(main, autostart: false, scenario) }
 
 test "a notebook is made once for each idempotency key, even across a crash" {
   with_server(() => {
@@ -30,129 +30,6 @@ test "a notebook is made once for each idempotency key, even across a crash" {
 
     restart_after_crash()
     expect create_notebook(ann, "Recipes").text_at("id") == first.text_at("id")
-  })
-}
-
-const some_devices: List<Text> = List.filled_by(14, i => "d{i}")
-
-fn draw_devices(edit rng: random.Rng, from: [Text]) -> List<Text> {
-  // Now and then any device will do, so that some requests are refused.
-  if rng.below(10) == 0 {
-    return List.filled_by(2, _ => some_devices[rng.below(some_devices.size)])
-  }
-
-  var drawn = copy from
-  rng.shuffle(edit drawn)
-  drawn.truncate(rng.below(1 << rng.below(5)))
-  drawn
-}
-
-// A write that was accepted, with the notebook's epoch after it.
-data Accepted { call: Call, reply: Text, epoch: Int }
-
-fn queue_some(client: TestClient, path: Str, edit app: App, edit rng: random.Rng) -> Accepted? {
-  remove = draw_devices(edit rng, some_devices.filter(device => app.has_heard_of(device)))
-  join = draw_devices(
-    edit rng,
-    some_devices.filter(device => remove.has(device) or not app.has_heard_of(device)),
-  )
-  readers = join + some_devices.filter(device => app.will_have(device) and not remove.has(device))
-  share = draw_devices(edit rng, readers + readers).map(device => {
-    share_with(
-      device,
-      from: if rng.below(40) == 0 { app.epoch + 2 } else { 1 + rng.below(app.epoch + 1) },
-    )
-  })
-
-  call = client.new_request("POST", "{path}/queue", changes_json(remove, join, share))
-  reply = call.send()
-  if app.queue(remove, join, share) is some(code) {
-    expect_refusal(reply, 409, code)
-    return none
-  }
-
-  expect reply.status() == 200
-  Accepted { call, reply: reply.body, epoch: app.epoch }
-}
-
-fn draw_since(edit rng: random.Rng, epoch: Int) -> Int? {
-  match rng.below(5) {
-    0 | 1 => none
-    2 | 3 => epoch
-    else => rng.below(epoch + 3)
-  }
-}
-
-fn run_queued(client: TestClient, path: Str, edit app: App, since: Int?) -> Accepted? {
-  call = client.new_request("POST", "{path}/batches", batch_json(since))
-  reply = call.send()
-  if app.batch_refusal(since) is some(code) {
-    expect_refusal(reply, 409, code)
-    return none
-  }
-
-  app.carry_out(reply.body)
-  Accepted { call, reply: reply.body, epoch: app.epoch }
-}
-
-// A retry gets the first reply, unless that has instructions that are out of date.
-fn expect_safe_retry(earlier: Accepted, app: App) {
-  reply = earlier.call.send()
-  app.expect_no_retired_key_is_used(reply.body)
-  if earlier.reply.contains("deliveries") and earlier.epoch < app.epoch {
-    expect_refusal(reply, 409, "already_done")
-  } else {
-    expect reply.body == earlier.reply
-  }
-}
-
-fn expect_to_catch_up(client: TestClient, path: Str, app: App, device: Text, since: Int) {
-  reply = client.get("{path}/catch-up?device={device}&since={since}")
-  match app.catch_up_refusal(device) {
-    some(code) => expect reply.text_at("error") == code
-    none => app.expect_catch_up(device, since, reply.body)
-  }
-}
-
-fn expect_history(client: TestClient, path: Str, app: App, device: Text, since: Int, limit: Size) {
-  for (query, under) in [("", "own"), ("&under=top", "top")] {
-    reply = client.get("{path}/history?device={device}&since={since}&limit={limit}{query}")
-    app.expect_no_retired_key_is_used(reply.body)
-    match app.catch_up_refusal(device) {
-      some(code) => expect reply.text_at("error") == code
-      none => app.expect_history(device, since, limit, under, reply.body)
-    }
-  }
-}
-
-test "an app that goes only by the replies keeps its devices in, and removed ones out" (seed: Int) {
-  with_server(() => {
-    ann = sign_up("ann")
-    path = new_notebook(ann)
-    var app = App(), rng = random.new(seed), writes = List<Accepted>()
-    for round in 0..30 {
-      writer = keyed(ann, "{round}")
-      accepted = match rng.below(10) {
-        0 => {
-          restart_after_power_loss()
-          none
-        }
-        1..=5 => queue_some(writer, path, edit app, edit rng)
-        else => run_queued(writer, path, edit app, draw_since(edit rng, app.epoch))
-      }
-
-      if accepted is some(write) { writes.push(write) }
-      if rng.choice(writes) is some(earlier) { expect_safe_retry(earlier, app) }
-
-      app.expect_devices(ann.get("{path}/devices").body)
-      since = rng.below(app.epoch + 1)
-      app.expect_plan(since, ann.get("{path}/plan?since={since}").body)
-      for _ in 0..2 {
-        device = some_devices[rng.below(some_devices.size)]
-        expect_to_catch_up(ann, path, app, device, since)
-        expect_history(ann, path, app, device, rng.below(since + 1), 1 + rng.below(5))
-      }
-    }
   })
 }
 
@@ -216,124 +93,6 @@ test "a retry gets the first reply, although the first try has moved the epoch o
 
     expect run_batch(ann, path, since: 2).status() == 200
     expect run_batch(retrier, path, since: 1).text_at("error") == "already_done"
-  })
-}
-
-// A copy of the server's files.
-data Backup { files: Map<Text, List<u8>> }
-
-fn take_backup() -> Backup {
-  Backup { files: main_host().edit_disk(disk => copy disk.files) }
-}
-
-fn restore(backup: Backup) {
-  kill()
-  main_host().edit_disk(disk => { disk.files = backup.files })
-  start([])
-}
-
-test "after a restore that lost a batch, the next one is refused" {
-  with_server(() => {
-    ann = sign_up("ann")
-    path = notebook_of_four(ann)
-    backup = take_backup()
-    _ = queue(ann, path, remove: ["a"])
-    expect run_batch(ann, path).json_at("removed") == `["a"]`
-
-    restore(backup)
-    _ = queue(ann, path, remove: ["d"])
-    refused = run_batch(ann, path, since: 2)
-    expect not refused.contains(`"under":"k1.3"`)  // a knew that key.
-    expect_refusal(refused, 409, "wrong_epoch")
-    expect refused.text_at("field") == "since" and refused.text_at("message").contains("epoch 1")
-
-    shown = ann.get(path)
-    expect shown.int_at("epoch") == 1 and shown.text_at("notebook_key") == "k1.0"
-    expect shown.int_at("device_count") == 4 and shown.int_at("queued_removals") == 1
-
-    restart_after_crash()
-    expect ann.get(path).body == shown.body
-  })
-}
-
-test "whatever is restored, an app that sends `since` is given no label twice and no retired key" (
-  seed: Int,
-) {
-  with_server(() => {
-    ann = sign_up("ann")
-    path = new_notebook(ann)
-    var rng = random.new(seed), backups = List<(Backup, App)>()
-    var on_server = App()  // A restore takes this back, but not what the app remembers.
-    var carried_out = 0, made = Set<Text>(), retired = Set<Text>()
-    for _ in 0..30 {
-      _ = queue_some(ann, path, edit on_server, edit rng)
-      match rng.below(5) {
-        0 | 1 => backups.push((take_backup(), on_server))
-        2 => if rng.choice(backups.last_items(3)) is some((backup, as_it_was)) {
-          restore(backup)
-          on_server = as_it_was
-        }
-        else => {}
-      }
-
-      if rng.below(2) == 0 { continue }
-      reply = run_batch(ann, path, since: carried_out)
-      if reply.status() == 200 {
-        for label in texts_at(reply, "plan.new_keys") { expect made.add(label) }
-        retired.extend(texts_at(reply, "retired_keys"))
-        for label in retired { expect not reply.contains("\"under\":\"{label}\"") }
-      }
-
-      match on_server.batch_refusal(carried_out) {
-        some(code) => expect reply.text_at("error") == code
-        none => {
-          on_server.carry_out(reply.body)
-          carried_out += 1
-        }
-      }
-
-      on_server.expect_devices(ann.get("{path}/devices").body)
-    }
-  })
-}
-
-// The last release without shares wrote this in a scene. Ann's first notebook is as
-// `notebook_with_a_past` leaves it, with f queued to join, and its last batch had the idempotency
-// key "r". In her second, a joined and was then removed.
-const data_before_shares = embed "../test/before_shares/"
-
-fn with_data_before_shares(scenario: fn()) {
-  scenarios.run(main, autostart: false, () => {
-    main_host().edit_disk(disk => {
-      for (name, contents) in data_before_shares { disk.files["data/{name}"] = contents }
-    })
-
-    start([])
-    scenario()
-  })
-}
-
-test "in data from before shares, each member reads from when it joined" {
-  with_data_before_shares(() => {
-    ann = log_in("ann")
-    path = "/notebooks/{ann.get("/notebooks").text_at("notebooks.0.id")}"
-    expect ann.get("{path}/devices").body
-      == `{"devices":["c","d","e"],"leaving":[],"joining":["f"],"reads_from":[`
-        + `{"device":"c","from":1},{"device":"d","from":1},{"device":"e","from":3}],"sharing":[]}`
-    expect_history_of_that_past(ann, path)
-    expect run_batch(keyed(ann, "r"), path).json_at("removed") == `["b"]`
-
-    change_devices(ann, path, share: [share_with("e", 1)])
-    expect history_steps(ann, path, "e") == steps_json([1, 2, 3, 4], "k3.1")
-  })
-}
-
-test "if data from before shares ends in an empty epoch, history leaves that out" {
-  with_data_before_shares(() => {
-    ann = log_in("ann")
-    path = "/notebooks/{ann.get("/notebooks").text_at("notebooks.1.id")}"
-    change_devices(ann, path, join: ["b"], share: [share_with("b", 1)])
-    expect history_steps(ann, path, "b") == steps_json([1], "k3.1")
   })
 }
 
@@ -985,7 +744,7 @@ test "while sign-up is closed, nobody can join, and existing accounts work as be
 
 test "any other value of SIGN_UP stops the server before it opens its data" {
   value = each("close", "", "Closed", "OPEN", " open", "closed ", "true")
-  scenarios.run(main, autostart: false, () => {
+  with_stopped_server(() => {
     writes = disk_writes()
     ended = run_command("SIGN_UP='{value}' DATA=fresh")
     expect ended.exit_code == 2 and ended.stderr.contains("SIGN_UP")

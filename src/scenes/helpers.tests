@@ -1,5 +1,6 @@
 // The requests, notebooks and faults that the scenes in this folder share.
 import json
+import random
 import server/scenarios {
   Reply, TestClient, anonymous, as_user, kill, main_host, power_loss, start,
 }
@@ -42,6 +43,15 @@ pub fn queue(
 
 pub fn batch_json(since: Int?) -> Text {
   if since is some(epoch) { json.object().put("since", epoch).finish() } else { "" }
+}
+
+// A batch's `since`, which may be left out, right or wrong.
+pub fn draw_since(edit rng: random.Rng, epoch: Int) -> Int? {
+  match rng.below(5) {
+    0 | 1 => none
+    2 | 3 => epoch
+    else => rng.below(epoch + 3)
+  }
 }
 
 pub fn run_batch(client: TestClient, path: Str, since: Int? = none) -> Reply {
