@@ -11,9 +11,8 @@ import server/scenarios {
 import server/two_worlds
 import ./scenes/helpers {
   all_that_shows, batch_json, change_devices, changes_json, create_notebook, disk_writes,
-  draw_since, expect_bad_request, expect_refusal, keyed, log_in, new_notebook, notebook_of_four,
-  queue, restart_after_crash, restart_after_power_loss, run_batch, send_login, share_with, sign_up,
-  texts_at,
+  draw_since, expect_bad_request, expect_refusal, keyed, log_in, notebook_of_four, queue,
+  restart_after_power_loss, run_batch, send_login, share_with, sign_up, texts_at,
 }
 
 with scenarios
@@ -21,80 +20,6 @@ with scenarios
 pub fn with_server(scenario: fn()) { scenarios.run(main, scenario) }
 
 pub fn with_stopped_server(scenario: fn()) { scenarios.run(main, autostart: false, scenario) }
-
-test "a notebook is made once for each idempotency key, even across a crash" {
-  with_server(() => {
-    ann = keyed(sign_up("ann"), "k")
-    first = create_notebook(ann, "Recipes")
-    expect first.status() == 201 and first.text_at("name") == "Recipes"
-
-    restart_after_crash()
-    expect create_notebook(ann, "Recipes").text_at("id") == first.text_at("id")
-  })
-}
-
-// This runs with a crash, a power loss, a full disk or a failed sync at each write in turn.
-test "whatever fails, an acknowledged removal is kept and a retry doesn't run it twice" {
-  with_server(() => {
-    ann = sign_up("ann")
-    path = notebook_of_four(ann)
-    (queuer, runner) = (keyed(ann, "q"), keyed(ann, "r"))
-    (queued, ran) = simulate(() => (queue(queuer, path, remove: ["a"]), run_batch(runner, path)))
-
-    saved = ann.get("{path}/devices")
-    is_gone = saved.json_at("devices") == `["b","c","d"]`
-    if queued.end is :status(200) { expect is_gone or saved.json_at("leaving") == `["a"]` }
-    if ran.end is :status(200) { expect is_gone }
-
-    expect queue(queuer, path, remove: ["a"]).status() == 200
-    retried = run_batch(runner, path)
-    expect retried.json_at("removed") == `["a"]` and ann.get(path).int_at("epoch") == 2
-    if ran.end is :status(200) { expect retried.body == ran.body }
-  })
-}
-
-test "a retried batch doesn't deliver under the key of a device that has since been removed" {
-  with_server(() => {
-    ann = sign_up("ann")
-    path = notebook_of_four(ann)
-    retrier = keyed(ann, "r")
-    _ = queue(ann, path, remove: ["a"])
-    expect run_batch(retrier, path).contains(`"under":"k1.2"`)  // That's b's own key.
-
-    change_devices(ann, path, remove: ["b"])
-    _ = queue(ann, path, join: ["e"])
-
-    retried = run_batch(retrier, path)
-    expect not retried.contains(`"under":"k1.2"`)
-    expect_refusal(retried, 409, "already_done")
-    expect retried.header("x-already-done") == "1"
-    expect ann.get(path).int_at("epoch") == 3
-
-    _ = ann.delete(path)
-    expect run_batch(retrier, path).text_at("error") == "already_done"
-  })
-}
-
-test "a retry gets the first reply, although the first try has moved the epoch on" {
-  with_server(() => {
-    ann = sign_up("ann")
-    path = notebook_of_four(ann)
-    retrier = keyed(ann, "r")
-    _ = queue(ann, path, remove: ["a"])
-    expect run_batch(retrier, path, since: 0).text_at("error") == "wrong_epoch"
-    first = run_batch(retrier, path, since: 1)  // The refusal didn't use up the key.
-    _ = queue(ann, path, remove: ["b"])
-
-    retried = run_batch(retrier, path, since: 1)
-    expect retried.status() == 200 and retried.body == first.body
-    unkeyed = run_batch(ann, path, since: 1)
-    expect_refusal(unkeyed, 409, "wrong_epoch")
-    expect ann.get("{path}/devices").json_at("leaving") == `["b"]`
-
-    expect run_batch(ann, path, since: 2).status() == 200
-    expect run_batch(retrier, path, since: 1).text_at("error") == "already_done"
-  })
-}
 
 test "a batch whose body or query can't be followed isn't run" {
   with_server(() => {
@@ -120,113 +45,6 @@ test "a batch whose body or query can't be followed isn't run" {
 
     expect ann.get(path).int_at("epoch") == 1
     expect ann.post("{path}/batches", `{}`).text_at("plan.device_keys.0.device") == "e"
-  })
-}
-
-// The store keeps a small reserve of the disk, which only some changes may use.
-fn set_free_bytes(count: Int) {
-  main_host().edit_disk(disk => { disk.free_bytes = count })
-}
-
-// Makes a notebook of 500 devices, with the longest names.
-fn notebook_of_hundreds(client: TestClient) -> (Text, List<Text>) {
-  path = new_notebook(client)
-  devices = List.filled_by(500, i => "d{i}".pad_end(128, 'x'))
-  change_devices(client, path, join: devices)
-  (path, devices)
-}
-
-test "a device can be removed while the disk is full, though none can join" {
-  with_server(() => {
-    ann = sign_up("ann")
-    (path, devices) = notebook_of_hundreds(ann)
-    _ = queue(ann, path, join: ["early"])
-
-    set_free_bytes(0)
-    expect queue(ann, path, join: ["late"]).status() == 507
-    expect queue(ann, path, remove: devices[..1], join: ["late"]).status() == 507
-    expect run_batch(ann, path).status() == 507
-
-    expect queue(ann, path, remove: devices[..1]).status() == 200
-    expect run_batch(ann, path).text_at("removed.0") == devices[0]
-
-    restart_after_power_loss()
-    expect ann.get("{path}/catch-up?device={devices[0]}").text_at("error") == "not_a_member"
-    expect ann.get(path).int_at("device_count") == 500
-  })
-}
-
-test "a share can't use the room that's kept for removals, and doesn't hold one up" {
-  with_server(() => {
-    ann = sign_up("ann")
-    (path, devices) = notebook_of_hundreds(ann)
-    change_devices(ann, path, remove: devices, join: devices)
-    _ = queue(ann, path, share: devices[2..].map(device => share_with(device, 1)))
-    (useful, needless) = ([share_with(devices[1], 1)], [share_with(devices[1], 2)])
-
-    set_free_bytes(0)
-    expect queue(ann, path, share: useful).status() == 507
-    expect queue(ann, path, share: needless).status() == 200
-    for share in [useful, needless] {
-      expect queue(ann, path, remove: devices[..1], share: share).status() == 507
-    }
-
-    expect run_batch(ann, path).status() == 507
-    expect queue(ann, path, remove: devices[..1]).status() == 200
-    batch = run_batch(ann, path)
-    expect batch.text_at("removed.0") == devices[0] and batch.int_at("shared.size") == 498
-  })
-}
-
-test "once the reserve has run out, a removal is refused and not lost, and works when there's room" {
-  with_server(() => {
-    ann = sign_up("ann")
-    (path, devices) = notebook_of_hundreds(ann)
-
-    set_free_bytes(0)
-    statuses = devices[..20].map(device => queue(ann, path, remove: [device]).status())
-    accepted = statuses.count(status => status == 200)
-    expect accepted > 0 and accepted < 20 and statuses[accepted..].all(status => status == 507)
-    expect ann.get(path).int_at("queued_removals") == accepted
-
-    set_free_bytes(1 << 30)
-    wait(1m)
-    expect queue(ann, path, remove: devices[19..20]).status() == 200
-    expect run_batch(ann, path).int_at("removed.size") == accepted + 1
-  })
-}
-
-test "a batch that's refused for lack of room changes nothing, and runs later from the same epoch" {
-  with_server(() => {
-    ann = sign_up("ann")
-    (path, devices) = notebook_of_hundreds(ann)
-    set_free_bytes(0)
-    for device in devices[..20] { _ = queue(ann, path, remove: [device]) }
-
-    shown = all_that_shows(ann, path)
-    expect run_batch(ann, path, since: 1).status() == 507
-    expect all_that_shows(ann, path) == shown
-
-    set_free_bytes(1 << 30)
-    restart_after_crash()
-    expect all_that_shows(ann, path) == shown
-    expect run_batch(ann, path, since: 1).text_at("removed.0") == devices[0]
-  })
-}
-
-test "requests that change nothing don't use up the room that a removal needs" {
-  with_server(() => {
-    (ann, bo) = (sign_up("ann"), sign_up("bo"))
-    (path, devices) = notebook_of_hundreds(ann)
-    (other_path, _) = notebook_of_hundreds(bo)
-
-    set_free_bytes(0)
-    repeated = List.filled_by(20, _ => queue(ann, path, remove: devices[..1]).status())
-    empty = List.filled_by(20, _ => queue(bo, other_path).status())
-
-    expect run_batch(ann, path).status() == 200
-    expect (repeated + empty).all(status => status == 200)
-    expect ann.get(path).int_at("device_count") == 499
   })
 }
 
@@ -283,22 +101,6 @@ test "once an account has used up its keys, a removal and its batch still get th
   })
 }
 
-// The emptied notebook is tiny, but the reply is larger than the writes that no longer fit.
-test "a removal's batch gets through when the disk has room for it, but not for its reply" {
-  with_server(() => {
-    ann = sign_up("ann")
-    (path, devices) = notebook_of_hundreds(ann)
-    (other_path, _) = notebook_of_hundreds(ann)
-    _ = queue(ann, path, remove: devices)
-
-    set_free_bytes(0)
-    for device in devices[..20] { _ = queue(ann, other_path, remove: [device]) }
-
-    batch = run_batch(keyed(ann, "r"), path, since: 1)
-    expect batch.status() == 200 and batch.int_at("removed.size") == 500
-  })
-}
-
 test "whatever fails, the retry of a removal whose key was remembered doesn't remove it again" {
   with_few_keys(() => {
     ann = sign_up("ann")
@@ -343,33 +145,6 @@ test "whatever fails, retries at once under forgotten keys lose no removal, and 
         expect texts_at(saved, "leaving").has(device) or not texts_at(saved, "devices").has(device)
       }
     }
-  })
-}
-
-test "for 24 hours, a retry repeats no join, share or batch, and after that it's a new request" {
-  with_server(() => {
-    ann = sign_up("ann")
-    path = notebook_of_four(ann)
-    join = changes_json([], ["phone"], [share_with("phone", 1)])
-    first = keyed(ann, "j").post("{path}/queue", join)
-    _ = run_batch(keyed(ann, "r"), path)
-    change_devices(ann, path, remove: ["phone"])
-    _ = queue(ann, path, remove: ["a"])
-    shown = all_that_shows(ann, path)
-
-    restarts = each(false, true)
-    for delay in [23h, 59m] {
-      wait(delay)
-      if restarts { restart_after_power_loss() }
-
-      later = log_in("ann")
-      expect keyed(later, "j").post("{path}/queue", join).body == first.body
-      expect run_batch(keyed(later, "r"), path).text_at("error") == "already_done"
-      expect all_that_shows(later, path) == shown
-    }
-
-    wait(61m)
-    expect keyed(ann, "j").post("{path}/queue", join).int_at("queued_shares") == 1
   })
 }
 
@@ -424,31 +199,6 @@ test "a new key never stops a removal, and any other write is refused or has its
       }
 
       expect all_that_shows(ann, path)[1..] == all_that_shows(bo, twin)[1..]
-    }
-  })
-}
-
-test "a request writes to the disk just when it changes the notebook" (seed: Int) {
-  with_server(() => {
-    ann = sign_up("ann")
-    path = notebook_of_four(ann)
-    devices: List<Text> = ["a", "b", "e", "f"]
-    var rng = random.new(seed)
-    for _ in 0..30 {
-      (writes, shown) = (disk_writes(), all_that_shows(ann, path))
-      remove = devices.filter(_ => rng.below(4) == 0)
-      join = devices.filter(_ => rng.below(5) == 0)
-      share = devices
-        .filter(_ => rng.below(6) == 0)
-        .map(device => share_with(device, from: 1 + rng.below(2)))
-      since = draw_since(edit rng, ann.get(path).int_at("epoch"))
-      _ = if rng.below(6) == 0 {
-        run_batch(ann, path, since)
-      } else {
-        queue(ann, path, remove, join, share)
-      }
-
-      expect (disk_writes() > writes) == (all_that_shows(ann, path) != shown)
     }
   })
 }

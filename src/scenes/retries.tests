@@ -1,0 +1,111 @@
+// Sending a write again under an idempotency key that was remembered.
+import server/scenarios { wait }
+import ../main { with_server }
+import ./helpers {
+  all_that_shows, change_devices, changes_json, create_notebook, expect_refusal, keyed, log_in,
+  notebook_of_four, queue, restart_after_crash, restart_after_power_loss, run_batch, share_with,
+  sign_up,
+}
+
+with scenarios
+
+test "a notebook is made once for each idempotency key, even across a crash" {
+  with_server(() => {
+    ann = keyed(sign_up("ann"), "k")
+    first = create_notebook(ann, "Recipes")
+    expect first.status() == 201 and first.text_at("name") == "Recipes"
+
+    restart_after_crash()
+    expect create_notebook(ann, "Recipes").text_at("id") == first.text_at("id")
+  })
+}
+
+test "a retry gets the first reply, although the first try has moved the epoch on" {
+  with_server(() => {
+    ann = sign_up("ann")
+    path = notebook_of_four(ann)
+    retrier = keyed(ann, "r")
+    _ = queue(ann, path, remove: ["a"])
+    expect run_batch(retrier, path, since: 0).text_at("error") == "wrong_epoch"
+    first = run_batch(retrier, path, since: 1)  // The refusal didn't use up the key.
+    _ = queue(ann, path, remove: ["b"])
+
+    retried = run_batch(retrier, path, since: 1)
+    expect retried.status() == 200 and retried.body == first.body
+    unkeyed = run_batch(ann, path, since: 1)
+    expect_refusal(unkeyed, 409, "wrong_epoch")
+    expect ann.get("{path}/devices").json_at("leaving") == `["b"]`
+
+    expect run_batch(ann, path, since: 2).status() == 200
+    expect run_batch(retrier, path, since: 1).text_at("error") == "already_done"
+  })
+}
+
+test "a retried batch doesn't deliver under the key of a device that has since been removed" {
+  with_server(() => {
+    ann = sign_up("ann")
+    path = notebook_of_four(ann)
+    retrier = keyed(ann, "r")
+    _ = queue(ann, path, remove: ["a"])
+    expect run_batch(retrier, path).contains(`"under":"k1.2"`)  // That's b's own key.
+
+    change_devices(ann, path, remove: ["b"])
+    _ = queue(ann, path, join: ["e"])
+
+    retried = run_batch(retrier, path)
+    expect not retried.contains(`"under":"k1.2"`)
+    expect_refusal(retried, 409, "already_done")
+    expect retried.header("x-already-done") == "1"
+    expect ann.get(path).int_at("epoch") == 3
+
+    _ = ann.delete(path)
+    expect run_batch(retrier, path).text_at("error") == "already_done"
+  })
+}
+
+test "for 24 hours, a retry repeats no join, share or batch, and after that it's a new request" {
+  with_server(() => {
+    ann = sign_up("ann")
+    path = notebook_of_four(ann)
+    join = changes_json([], ["phone"], [share_with("phone", 1)])
+    first = keyed(ann, "j").post("{path}/queue", join)
+    _ = run_batch(keyed(ann, "r"), path)
+    change_devices(ann, path, remove: ["phone"])
+    _ = queue(ann, path, remove: ["a"])
+    shown = all_that_shows(ann, path)
+
+    restarts = each(false, true)
+    for delay in [23h, 59m] {
+      wait(delay)
+      if restarts { restart_after_power_loss() }
+
+      later = log_in("ann")
+      expect keyed(later, "j").post("{path}/queue", join).body == first.body
+      expect run_batch(keyed(later, "r"), path).text_at("error") == "already_done"
+      expect all_that_shows(later, path) == shown
+    }
+
+    wait(61m)
+    expect keyed(ann, "j").post("{path}/queue", join).int_at("queued_shares") == 1
+  })
+}
+
+// This runs with a crash, a power loss, a full disk or a failed sync at each write in turn.
+test "whatever fails, an acknowledged removal is kept and a retry doesn't run it twice" {
+  with_server(() => {
+    ann = sign_up("ann")
+    path = notebook_of_four(ann)
+    (queuer, runner) = (keyed(ann, "q"), keyed(ann, "r"))
+    (queued, ran) = simulate(() => (queue(queuer, path, remove: ["a"]), run_batch(runner, path)))
+
+    saved = ann.get("{path}/devices")
+    is_gone = saved.json_at("devices") == `["b","c","d"]`
+    if queued.end is :status(200) { expect is_gone or saved.json_at("leaving") == `["a"]` }
+    if ran.end is :status(200) { expect is_gone }
+
+    expect queue(queuer, path, remove: ["a"]).status() == 200
+    retried = run_batch(runner, path)
+    expect retried.json_at("removed") == `["a"]` and ann.get(path).int_at("epoch") == 2
+    if ran.end is :status(200) { expect retried.body == ran.body }
+  })
+}
