@@ -24,6 +24,11 @@ pub fn create_notebook(client: TestClient, name: Str) -> Reply {
   client.post("/notebooks", json.object().put("name", name).finish())
 }
 
+// Each value is already JSON.
+pub fn object_of(fields: [(Text, Text)]) -> Text {
+  "\{{fields.map(((name, value)) => "\"{name}\":{value}").join(",")}}"
+}
+
 pub fn share_with(device: Str, from: Int) -> Share { Share { device, from } }
 
 pub fn changes_json(remove: [Text], join: [Text], share: [Share]) -> Text {
