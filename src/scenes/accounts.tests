@@ -1,6 +1,6 @@
 // Signing up, sessions, and deleting an account.
 import json
-import server/scenarios { Reply, TestClient, anonymous, day, move_clock, start, wait }
+import server/scenarios { Reply, TestClient, anonymous, day, move_clock, start }
 import ../main { with_server }
 import ./helpers {
   create_notebook, disk_writes, expect_bad_request, expect_refusal, log_in, notebook_of_four,
@@ -58,50 +58,20 @@ test "while sign-up is closed, nobody can join, and existing accounts work as be
   })
 }
 
-test "an old session needs the password to delete the account" {
-  with_server(() => {
-    ann = sign_up("ann")
-    wait(day)
-    expect ann.delete("/me").status() == 403
-    expect ann.call("DELETE", "/me", `{"password":"ann password"}`).status() == 204
-  })
-}
-
-test "a new session needs the password too, and nothing else, to delete the account" {
-  with_server(() => {
-    ann = sign_up("ann")
-    path = notebook_of_four(ann)
-    for body in [`{"password":"not the password"}`, `{}`, ""] {
-      refused = ann.call("DELETE", "/me", body)
-      expect_refusal(refused, 403, "bad_password")
-    }
-
-    for body in [`{"device":"a"}`, `{"password":"ann password","device":"a"}`] {
-      refused = ann.call("DELETE", "/me", body)
-      expect_refusal(refused, 400, "unknown_name")
-    }
-
-    expect_bad_request(ann.call("DELETE", "/me?device=a", `{"password":"ann password"}`))
-    expect ann.get(path).int_at("device_count") == 4
-
-    expect ann.call("DELETE", "/me", `{"password":"ann password"}`).status() == 204
-    expect ann.get(path).status() == 401
-  })
-}
-
 test "only its password, sent alone, deletes an account, however it's sent and whenever" {
   with_server(() => {
     (ann, bo) = (sign_up("ann"), sign_up("bo"))
     path = notebook_of_four(ann)
     encoding = each(Encoding.all)
-    move_clock(each(-1h, 0s, 9m, 11m))
+    move_clock(each(-1h, 0s, 9m, 11m, day))
 
     right: (Text, Text) = ("password", "ann password")
     wrong: List<List<(Text, Text)>> = [[], [("password", "")], [("password", "bo password")]]
     writes = disk_writes()
+    expect_bad_request(ann.call("DELETE", "/me?device=a", `{"password":"ann password"}`))
+    expect_refusal(ann.delete("/me"), 403, "bad_password")
     for fields in wrong {
-      refused = delete_account(ann, encoding, fields)
-      expect_refusal(refused, 403, "bad_password")
+      expect_refusal(delete_account(ann, encoding, fields), 403, "bad_password")
     }
 
     strays: List<(Text, Text)> = [("device", "a"), ("name", ""), ("Password", "ann password")]
@@ -114,7 +84,7 @@ test "only its password, sent alone, deletes an account, however it's sent and w
       }
     }
 
-    expect disk_writes() == writes and ann.get(path).status() == 200
+    expect disk_writes() == writes and ann.get(path).int_at("device_count") == 4
     expect delete_account(ann, encoding, [right]).status() == 204
     expect ann.get(path).status() == 401 and bo.get("/notebooks").status() == 200
   })
