@@ -6,7 +6,7 @@ import server/scenarios { anonymous, as_user }
 import server/two_worlds
 import ../main { with_server }
 import ./accounts { delete_account }
-import ./helpers { create_notebook, log_in, queue, run_batch, share_with, sign_up }
+import ./helpers { create_notebook, log_in, new_notebook, queue, run_batch, share_with, sign_up }
 
 with scenarios
 
@@ -51,5 +51,16 @@ test "nobody else can tell that Ann has a notebook" {
       outsiders: [bo, anonymous()],
       () => create_notebook(ann, "Recipes"),
     )
+  })
+}
+
+// With `set_up_with_deletion`, the test above would go over stet's limit on a message's size.
+test "deleting their own account tells nobody that Ann has a notebook" {
+  set_time_limit(5m)
+  two_worlds.run(with_server, worlds => {
+    (ann, bo, cy) = (sign_up("ann"), sign_up("bo"), sign_up("cy"))
+    _ = new_notebook(bo)
+    _ = worlds.secretly(owner: ann, outsiders: [bo, cy], () => create_notebook(ann, "Trips"))
+    expect delete_account(bo, :as_json, [("password", "bo password")]).status() == 204
   })
 }
