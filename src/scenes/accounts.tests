@@ -1,6 +1,6 @@
 // Signing up, sessions, and deleting an account.
 import json
-import server/scenarios { Reply, TestClient, anonymous, day, move_clock, start }
+import server/scenarios { Reply, TestClient, anonymous, as_user, day, move_clock, start }
 import ../main { with_server }
 import ./helpers {
   create_notebook, disk_writes, expect_bad_request, expect_refusal, log_in, notebook_of_four,
@@ -55,6 +55,41 @@ test "while sign-up is closed, nobody can join, and existing accounts work as be
     start(["SIGN_UP=open"])
     expect send_login("/login", "eve").status() == 401
     expect create_notebook(sign_up("eve"), "Recipes").status() == 201
+  })
+}
+
+test "signing up, in and out ignores a query" {
+  with_server(() => {
+    for route in ["/join", "/login"] {
+      reply = send_login("{route}?x=1", "ann")
+      expect reply.status() == 200
+
+      ann = as_user("ann").with_login(reply)
+      expect ann.post("/logout?x=1", "").status() == 204
+      expect ann.get("/notebooks").status() == 401
+    }
+  })
+}
+
+test "of more than 20 tokens, the least recently used one ends" {
+  with_server(() => {
+    first = sign_up("ann")
+    later = List.filled_by(20, _ => log_in("ann"))
+    expect first.get("/notebooks").status() == 401
+    for ann in later { expect ann.get("/notebooks").status() == 200 }
+  })
+}
+
+test "a password that isn't text in an object doesn't delete the account" {
+  with_server(() => {
+    ann = sign_up("ann")
+    path = notebook_of_four(ann)
+    for body in [`{"password":null}`, `{"password":1}`] {
+      expect_refusal(ann.call("DELETE", "/me", body), 403, "bad_password")
+    }
+
+    expect_refusal(ann.call("DELETE", "/me", "[]"), 415, "bad_type")
+    expect ann.get(path).status() == 200
   })
 }
 

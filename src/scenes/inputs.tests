@@ -163,3 +163,17 @@ test "no route writes for a request with a query, whatever else is right or wron
     expect careless.keys() == []
   })
 }
+
+test "a queue request's body may be 2 MiB, and a batch's 64 KiB" {
+  with_server(() => {
+    ann = sign_up("ann")
+    path = notebook_of_four(ann)
+    expect ann.post("{path}/queue", `{"remove":["a"]}`.pad_end(2_097_152)).status() == 200
+    too_large = ann.post("{path}/queue", `{"remove":["b"]}`.pad_end(2_097_153))
+    expect_refusal(too_large, 413, "too_large")
+
+    expect_refusal(ann.post("{path}/batches", `{"since":1}`.pad_end(65_537)), 413, "too_large")
+    batch = ann.post("{path}/batches", `{"since":1}`.pad_end(65_536))
+    expect batch.status() == 200 and batch.json_at("removed") == `["a"]`
+  })
+}

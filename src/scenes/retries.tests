@@ -3,8 +3,8 @@ import server/scenarios { wait }
 import ../main { with_server }
 import ./helpers {
   all_that_shows, change_devices, changes_json, create_notebook, expect_refusal, keyed, log_in,
-  notebook_of_four, queue, restart_after_crash, restart_after_power_loss, run_batch, share_with,
-  sign_up,
+  new_notebook, notebook_of_four, queue, restart_after_crash, restart_after_power_loss, run_batch,
+  share_with, sign_up,
 }
 
 with scenarios
@@ -107,5 +107,20 @@ test "whatever fails, an acknowledged removal is kept and a retry doesn't run it
     retried = run_batch(runner, path)
     expect retried.json_at("removed") == `["a"]` and ann.get(path).int_at("epoch") == 2
     if ran.end is :status(200) { expect retried.body == ran.body }
+  })
+}
+
+test "the retry of a batch whose reply was too large to keep is refused, and `plan` has its plan" {
+  with_server(() => {
+    ann = sign_up("ann")
+    path = new_notebook(ann)
+    _ = queue(ann, path, join: List.filled_by(5_000, i => "d{i}".pad_end(128, 'x')))
+    first = run_batch(keyed(ann, "r"), path, since: 0)
+    expect first.status() == 200 and 1_150_000 < first.body.size < 1_300_000
+
+    retried = run_batch(keyed(ann, "r"), path, since: 0)
+    expect_refusal(retried, 409, "already_done")
+    expect retried.header("x-already-done") == "1"
+    expect ann.get("{path}/plan?since=0").body == first.json_at("plan")
   })
 }
