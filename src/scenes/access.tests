@@ -59,7 +59,12 @@ test "deleting their own account tells nobody that Ann has a notebook" {
   set_time_limit(5m)
   two_worlds.run(with_server, worlds => {
     (ann, bo, cy) = (sign_up("ann"), sign_up("bo"), sign_up("cy"))
-    _ = new_notebook(bo)
+    for outsider in [bo, cy] {
+      path = new_notebook(outsider)
+      _ = queue(outsider, path, join: ["phone"])
+      _ = run_batch(outsider, path, since: 0)
+    }
+
     _ = worlds.secretly(owner: ann, outsiders: [bo, cy], () => create_notebook(ann, "Trips"))
     expect delete_account(bo, :as_json, [("password", "bo password")]).status() == 204
   })
