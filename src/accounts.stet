@@ -1,14 +1,12 @@
 // Signing up, logging in and leaving.
 import error
-import json
 import multipart
 import settings
-import url
 import server/account
 import server/http { Anyone, NoLimit, Request, Response, SignedIn }
 import server/members
 import server/verbs { Verbs }
-import ./no_query { NoQuery }
+import ./inputs { NoQuery }
 import ./state { database, State }
 
 pub fn add_routes(edit router: http.Router<Text>) {
@@ -60,29 +58,6 @@ fn leave(
   parts: http.Later<multipart.Form>,
 ) -> Response {
   password = account.password_if_sent(request)
-
-  // A body such as {"device":"a"} asks for something else, so it's refused.
-  for name in field_names(request, sent, parts) {
-    if name != "password" {
-      fail error.with_field(error.bad_request("isn't a known field", code: "unknown_name"), name)
-    }
-  }
-
+  inputs.refuse_other_fields(request, sent, parts, known: "password")
   members.delete_account(request, caller, password, database, password_grace: 0s)
-}
-
-// A password may come as JSON or in either kind of form. The library ignores a form's other fields.
-fn field_names(request: Request, sent: http.Body, parts: http.Later<multipart.Form>) -> List<Text> {
-  body = sent.bytes.trim()
-  if body.is_empty() { return [] }
-  if body.starts_with("\{") {
-    return json.parse(body).root().entries().map(member => copy member.name)
-  }
-
-  if request.media_type() == "multipart/form-data" {
-    form = parts.read()
-    return form.fields.all.map(((name, _)) => name) + form.files.map(file => file.header.field_name)
-  }
-
-  url.parse_query(body.utf8_lossy()).map(param => param.name)
 }

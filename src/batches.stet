@@ -9,7 +9,7 @@ import ./access
 import ./instructions { Plan }
 import ./key { Epoch, Key }
 import ./key_tree { KeyTree }
-import ./no_query { NoQuery }
+import ./inputs { NoQuery }
 import ./node { Device }
 import ./notebook { Notebook, Refusal, Share, ShareRefusal }
 import ./notebooks { ReadsFrom, Summary }
@@ -158,27 +158,19 @@ data BatchReply is Json {
 data BatchBody { since: Epoch? }
 BatchBody is Json { null_is_none = false }
 
-// This is only read to be refused with a hint, even if it's empty.
-data BatchQuery is http.Query { since: Text?? }
-
 fn run_batch(
   caller: SignedIn<Text>,
   request: Request,
   id: Str,
-  query: BatchQuery,
-  other_query: http.Later<NoQuery>,
+  query: inputs.MisplacedSince,
   sent: http.Body,
   body: http.Later<BatchBody>,
 ) -> Response {
   // Without its key, only `since` keeps a retry from running a second batch.
   claim never uses saved_state.Database.change except [run_without_key]
 
-  if query.since is not none {
-    fail error.with_field(error.bad_request("belongs in the body, not in the query"), "since")
-  }
-
-  _ = other_query.read()
-  since = if sent.bytes.is_empty() { none } else { body.read().since }
+  query.refuse_any(request)
+  since = inputs.optional_body(sent, body)?.since
   response = database.write(request, caller, (state, tx) => {
     http.json_of(200, save_batch(edit state, edit tx, id, since))
   }) catch refusal {

@@ -5,7 +5,7 @@ import server/private_rows { Private }
 import server/verbs { Verbs }
 import ./access
 import ./key { Epoch }
-import ./no_query { NoQuery }
+import ./inputs { NoQuery }
 import ./node { Device }
 import ./notebook { Name, Notebook }
 import ./state { database }
@@ -121,7 +121,7 @@ fn delete(
   body: http.Later<NoFields>,
 ) -> Response {
   // A body such as {"remove":["a"]} asks for something else, so it's refused.
-  if not sent.bytes.is_empty() { _ = body.read() }
+  _ = inputs.optional_body(sent, body)
 
   database.write(request, caller, (state, tx) => {
     viewer = access.writer_for(tx)
