@@ -14,6 +14,7 @@ import ./node { Device }
 import ./notebook { Notebook, Refusal, Share, ShareRefusal }
 import ./notebooks { ReadsFrom, Summary }
 import ./plan
+import ./retries { NeedsKey }
 import ./state { database, State }
 
 pub fn add_routes(edit router: http.Router<Text>) {
@@ -37,33 +38,24 @@ fn queue(
 ) -> Response {
   // A join or a share is never saved without its key, since a retry would repeat it.
   claim never uses saved_state.Database.change except [queue_without_key]
-  claim before queue_without_key(_, _, removals) {
-    not removals.is_empty() and changes == Changes { remove: removals }
+  claim before saved_state.Database.change(_) {
+    not changes.remove.is_empty() and changes == Changes { remove: changes.remove }
   }
 
-  database.write(request, caller, (state, tx) => {
-    http.json_of(200, save_queued(edit state, edit tx, id, changes))
-  }) catch refusal {
-    if not (changes.only_removes() and may_be_for_key(refusal, request)) { fail refusal }
-    http.json_of(200, queue_without_key(caller, id, changes.remove))
-  }
+  retries.write(
+    request,
+    caller,
+    with_key: (state, tx) => save_queued(edit state, edit tx, id, changes),
+    without_key: () => queue_without_key(caller, id, changes),
+  )
 }
 
 fn Changes.only_removes(self) -> Bool {
   not @remove.is_empty() and @join.is_empty() and @share.is_empty()
 }
 
-// Whether the store may have refused a write just because it couldn't remember its idempotency key.
-// It doesn't refuse a repeat in these ways, so a key that it has remembered is never bypassed.
-fn may_be_for_key(refusal: error.Error, request: Request) -> Bool {
-  request.header("idempotency-key") is not none
-    and refusal.had_no_effect()
-    and (refusal.server_kind() is :too_many_keys or refusal.status == 507)
-}
-
-// Unlike `database.write`, `database.change` ignores the request's key.
-fn queue_without_key(caller: SignedIn<Text>, id: Str, removals: [Device]) -> Summary {
-  changes = Changes { remove: removals }
+fn queue_without_key(caller: SignedIn<Text>, id: Str, changes: Changes) -> Summary {
+  if not changes.only_removes() { fail NeedsKey {} }
   database.change(caller, (state, tx) => save_queued(edit state, edit tx, id, changes))
 }
 
@@ -171,37 +163,36 @@ fn run_batch(
 
   query.refuse_any(request)
   since = inputs.optional_body(sent, body)?.since
-  response = database.write(request, caller, (state, tx) => {
-    http.json_of(200, save_batch(edit state, edit tx, id, since))
-  }) catch refusal {
-    carried_out = since else fail refusal
-    if not may_be_for_key(refusal, request) { fail refusal }
-    return http.json_of(200, run_without_key(caller, id, carried_out, refusal))
-  }
+  response = retries.write(
+    request,
+    caller,
+    with_key: (state, tx) => save_batch(edit state, edit tx, id, since),
+    without_key: () => run_without_key(caller, id, since),
+  )
 
-  // A retry is given the stored reply, whose keys may since have been retired by a removal.
-  if response.is_repeat and not is_from_latest_batch(response, access.viewer_for(caller), id) {
-    stale = error.conflict("The batch was run, and its plan is out of date.", code: "already_done")
-    return http.coded_errors(request, stale).header("x-already-done", "1")
-  }
-
-  response
+  unless_out_of_date(response, request, access.viewer_for(caller), id)
 }
 
-// A batch that removes nobody isn't saved, and gets `refusal`.
-fn run_without_key(
-  caller: SignedIn<Text>,
-  id: Str,
-  since: Epoch,
-  refusal: error.Error,
-) -> BatchReply {
-  claim if succeeds { result.removed.size > 0 and result.plan.since == since }
+fn run_without_key(caller: SignedIn<Text>, id: Str, since: Epoch?) -> BatchReply {
+  claim if succeeds { result.removed.size > 0 and since == result.plan.since }
 
+  if since is none { fail NeedsKey {} }
   database.change(caller, (state, tx) => {
     reply = save_batch(edit state, edit tx, id, since)
-    if reply.removed.is_empty() { fail refusal }
+    if reply.removed.is_empty() { fail NeedsKey {} }  // Failing undoes the batch.
     reply
   })
+}
+
+// A retry is given the stored reply, whose keys may since have been retired by a removal.
+fn unless_out_of_date(
+  take response: Response,
+  request: Request,
+  viewer: access.Viewer,
+  id: Str,
+) -> Response {
+  if not response.is_repeat or is_from_latest_batch(response, viewer, id) { return response }
+  retries.already_done(request, "The batch was run, and its plan is out of date.")
 }
 
 fn is_from_latest_batch(stored: Response, viewer: access.Viewer, id: Str) -> Bool {
