@@ -9,7 +9,7 @@ limits src/main.stet
   // The proofs about stored notebooks assume that no change skips them.
   nobody may use saved_state.Tx.skip_proof
   // These save a write without its idempotency key, which only a removal or its batch may do.
-  only src/batches may use saved_state.Database.change
+  only src/queue, src/batches may use saved_state.Database.change
   nobody may use rules.Actor.ignore_idempotency_key
   // The claim about SIGN_UP in src/main.stet assumes that only sign_up_by_name makes accounts.
   nobody may use members.add_account, members.sign_up, members.sign_up_and_log_in

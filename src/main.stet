@@ -15,6 +15,7 @@ import ./accounts
 import ./batches
 import ./instructions
 import ./notebooks
+import ./queue
 import ./state { database }
 
 // A saved row can only be read for its owner, once they've signed in or in a change that's made
@@ -32,6 +33,7 @@ fn add_routes(edit router: http.Router<Text>) {
   accounts.add_routes(edit router)
   notebooks.add_routes(edit router)
   batches.add_routes(edit router)
+  queue.add_routes(edit router)
   instructions.add_routes(edit router)
   router.health("/healthz", () => true)
 }

@@ -4,8 +4,8 @@ import server/http { Created, Reply, Request, Response, SignedIn }
 import server/private_rows { Private }
 import server/verbs { Verbs }
 import ./access
-import ./key { Epoch }
 import ./inputs { NoQuery }
+import ./key { Epoch }
 import ./node { Device }
 import ./notebook { Name, Notebook }
 import ./state { database }
