@@ -42,7 +42,7 @@ pub State is saved_state.Stored {
       message: "You have too many notebooks.",
     )
 
-    // These are proved of every change, and never run. src/history.stet builds on them.
+    // These are proved of every change, and never run. src/promises.stet builds on them.
     if not tx.skips_proof {
       proved require if before.is_sound() { after.is_sound() }
       proved require if before.is_sound() { after.may_replace(before) }

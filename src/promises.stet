@@ -8,7 +8,7 @@ import ./plan { Delivery }
 
 // `saved` is what was stored for one notebook after each change in turn. `State.rules` has every
 // route prove just this of each step.
-pub spec fn is_history(saved: [Notebook]) -> Bool {
+pub spec fn are_successive(saved: [Notebook]) -> Bool {
   (every each in saved { each.is_sound() })
     and every i in 1..saved.size { saved[i].may_replace(saved[i - 1]) }
 }
@@ -24,7 +24,7 @@ pub proof fn nothing_goes_under_a_removed_key(
   queued_at: Int,
   now: Int,
 ) {
-  require is_history(saved), 0 <= held_at <= queued_at < now < saved.size
+  require are_successive(saved), 0 <= held_at <= queued_at < now < saved.size
   require saved[held_at].tree.gives(device, label), saved[queued_at].leaving.has(device)
   require saved[now].tree.epoch > saved[queued_at].tree.epoch
 
@@ -53,7 +53,7 @@ pub proof fn nothing_goes_under_a_removed_key(
 // A device whose removal was never queued is still in the tree, however long it has been offline.
 // Its catch-up leads to the notebook key from a key that it really had at the time.
 pub proof fn a_remaining_device_catches_up(saved: [Notebook], device: Device, then: Int, now: Int) {
-  require is_history(saved), 0 <= then <= now < saved.size
+  require are_successive(saved), 0 <= then <= now < saved.size
   require saved[then].tree.includes(device)
   require every i in then..now { not saved[i].leaving.has(device) }
 
@@ -85,7 +85,7 @@ pub proof fn a_catch_up_was_planned(
   then: Int,
   now: Int,
 ) {
-  require is_history(saved), 0 <= then <= now < saved.size
+  require are_successive(saved), 0 <= then <= now < saved.size
   require plan.catch_up(saved[now].tree, device, since) is some(found) and found.steps.has(step)
   require saved[then].tree.epoch == step.key.epoch > 0
 
@@ -104,7 +104,7 @@ pub proof fn plans_give_no_earlier_key(
   given_at: Int,
   held_at: Int,
 ) {
-  require is_history(saved), 0 <= given_at < saved.size, 0 <= held_at < saved.size
+  require are_successive(saved), 0 <= given_at < saved.size, 0 <= held_at < saved.size
   require plan.is_due(step, saved[given_at].tree) and plan.is_safe(step, saved[given_at].tree, 0)
 
   claim step.under.serial != 0
@@ -128,7 +128,7 @@ pub proof fn history_gives_no_earlier_key(
   given_at: Int,
   held_at: Int,
 ) {
-  require is_history(saved), 0 <= given_at < saved.size, 0 <= held_at < saved.size
+  require are_successive(saved), 0 <= given_at < saved.size, 0 <= held_at < saved.size
   require saved[given_at].tree.own_key(asker) is some(own_key)
     and old_keys.put_under(
       saved[given_at],
@@ -159,7 +159,7 @@ pub proof fn a_caught_up_device_opens_its_history(
   then: Int,
   now: Int,
 ) {
-  require is_history(saved), 0 <= then <= now < saved.size
+  require are_successive(saved), 0 <= then <= now < saved.size
   require saved[now].tree.own_key(device) is some(own_key)
     and old_keys.put_under(
       saved[now],
@@ -189,7 +189,7 @@ pub proof fn history_misses_no_key(
   then: Int,
   now: Int,
 ) {
-  require is_history(saved), 0 <= then <= now < saved.size
+  require are_successive(saved), 0 <= then <= now < saved.size
   require since < saved[then].tree.epoch < saved[now].tree.epoch
   require saved[then].tree.top is not none, saved[now].may_read(device, saved[then].tree.epoch)
 
@@ -205,7 +205,7 @@ pub proof fn history_misses_no_key(
 
 // History leaves out just the epochs in which the notebook had no devices.
 pub proof fn empty_epochs_are_right(saved: [Notebook], then: Int, now: Int) {
-  require is_history(saved), 0 <= then <= now < saved.size, saved[then].tree.epoch > 0
+  require are_successive(saved), 0 <= then <= now < saved.size, saved[then].tree.epoch > 0
   decreases now
 
   claim saved[then].tree.epoch <= saved[now].tree.epoch
@@ -222,7 +222,7 @@ pub proof fn a_share_is_never_lost(
   then: Int,
   now: Int,
 ) {
-  require is_history(saved), 0 <= then <= now < saved.size
+  require are_successive(saved), 0 <= then <= now < saved.size
   require saved[then].tree.includes(device), saved[then].will_read(device, epoch)
   require every i in then..=now { not saved[i].leaving.has(device) }
   decreases now
@@ -242,7 +242,7 @@ pub proof fn holders_never_change(
   then: Int,
   now: Int,
 ) {
-  require is_history(saved), 0 <= then <= now < saved.size
+  require are_successive(saved), 0 <= then <= now < saved.size
   decreases now
 
   spec was = saved[then].tree
@@ -263,7 +263,7 @@ proof fn removal_waits_for_its_batch(
   then: Int,
   now: Int,
 ) {
-  require is_history(saved), 0 <= then <= now < saved.size, saved[then].leaving.has(device)
+  require are_successive(saved), 0 <= then <= now < saved.size, saved[then].leaving.has(device)
   decreases now
 
   spec was = saved[then].tree
@@ -281,7 +281,7 @@ proof fn removal_waits_for_its_batch(
 
 // A delivery that's due now has been ever since its key was made.
 proof fn was_always_due(saved: [Notebook], step: Delivery, then: Int, now: Int) {
-  require is_history(saved), 0 <= then <= now < saved.size
+  require are_successive(saved), 0 <= then <= now < saved.size
   decreases now
 
   claim saved[then].tree.epoch <= saved[now].tree.epoch
@@ -294,7 +294,7 @@ proof fn was_always_due(saved: [Notebook], step: Delivery, then: Int, now: Int) 
 
 // A device that stays has the same own key throughout.
 proof fn own_key_lasts(saved: [Notebook], device: Device, then: Int, now: Int) {
-  require is_history(saved), 0 <= then <= now < saved.size
+  require are_successive(saved), 0 <= then <= now < saved.size
   require saved[then].tree.includes(device)
   require every i in then..now { not saved[i].leaving.has(device) }
   decreases now
