@@ -4,11 +4,11 @@ import json { Json }
 import server/http { Request, SignedIn }
 import server/verbs { Verbs }
 import ./access
+import ./history { StepsPerPage, Under }
 import ./key { Epoch, Key }
 import ./key_tree { KeyTree }
 import ./node { Device }
 import ./notebook { Notebook }
-import ./old_keys { PageSize, Under }
 import ./plan { Delivery }
 import ./state { database }
 
@@ -166,7 +166,7 @@ fn catch_up_of(notebook: Notebook, device: Device, since: Epoch) -> CatchUpReply
 data WantedHistory is http.Query {
   device: Device,
   since: Epoch = 0,
-  limit: PageSize = 200,
+  limit: StepsPerPage = 200,
   under: Under = :own,
 }
 
@@ -196,7 +196,7 @@ fn history_of(
   notebook: Notebook,
   device: Device,
   since: Epoch,
-  limit: PageSize,
+  limit: StepsPerPage,
   under: Under,
 ) -> HistoryReply {
   // Every remaining device is answered, and no other.
@@ -211,26 +211,26 @@ fn history_of(
       and result.device_key == own_key.label()
       and result.reads_from == notebook.reads_from(own_key)
       and result.steps == steps_of(
-        old_keys.put_under(
+        history.put_under(
           notebook,
           device,
-          old_keys.page(notebook, own_key, since, limit).steps,
+          history.page(notebook, own_key, since, limit).steps,
           under,
         )
       )
-      and result.next == old_keys.page(notebook, own_key, since, limit).next
+      and result.next == history.page(notebook, own_key, since, limit).next
   }
 
   check_has_happened(notebook.tree, since)
   check_is_not_leaving(notebook, device)
   own_key = notebook.tree.own_key(device) else fail not_a_member()
-  page = old_keys.page(notebook, own_key, since, limit)
+  page = history.page(notebook, own_key, since, limit)
 
   HistoryReply {
     epoch: notebook.tree.epoch,
     device_key: own_key.label(),
     reads_from: notebook.reads_from(own_key),
-    steps: steps_of(old_keys.put_under(notebook, device, page.steps, under)),
+    steps: steps_of(history.put_under(notebook, device, page.steps, under)),
     next: page.next,
   }
 }

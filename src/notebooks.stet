@@ -55,13 +55,13 @@ fn create(caller: SignedIn<Text>, request: Request, _: NoQuery, new: NewNotebook
   })
 }
 
-type PageSize = Int where 1 <= it <= 200
-data WantedPage is http.Query { from: Text = "", limit: PageSize = 50 }
+type NotebooksPerPage = Int where 1 <= it <= 200
+data WantedPage is http.Query { from: Text = "", limit: NotebooksPerPage = 50 }
 
-data Page { notebooks: List<Summary>, next: Text? }
-Page is Json { writes_null = true }
+data NotebookList { notebooks: List<Summary>, next: Text? }
+NotebookList is Json { writes_null = true }
 
-fn list(caller: SignedIn<Text>, request: Request, wanted: WantedPage) -> Page {
+fn list(caller: SignedIn<Text>, request: Request, wanted: WantedPage) -> NotebookList {
   database.read(request, state => {
     viewer = access.viewer_for(caller)
     rows = state.notebooks.all().under(viewer.account())
@@ -69,7 +69,7 @@ fn list(caller: SignedIn<Text>, request: Request, wanted: WantedPage) -> Page {
       summary(id, try access.read_notebook(viewer, stored))
     })
 
-    Page { notebooks: page.items, next: page.next }
+    NotebookList { notebooks: page.items, next: page.next }
   })
 }
 

@@ -1,9 +1,9 @@
 // The spec's promises, over any number of changes. This module has only proofs.
+import ./history { StepsPerPage, Under }
 import ./key { Epoch, Key }
 import ./key_tree
 import ./node { Device }
 import ./notebook { Notebook }
-import ./old_keys { PageSize, Under }
 import ./plan { Delivery }
 
 // `saved` is what was stored for one notebook after each change in turn. `State.rules` has every
@@ -121,7 +121,7 @@ pub proof fn history_gives_no_earlier_key(
   saved: [Notebook],
   asker: Device,
   since: Epoch,
-  limit: PageSize,
+  limit: StepsPerPage,
   under: Under,
   step: Delivery,
   device: Device,
@@ -130,10 +130,10 @@ pub proof fn history_gives_no_earlier_key(
 ) {
   require are_successive(saved), 0 <= given_at < saved.size, 0 <= held_at < saved.size
   require saved[given_at].tree.own_key(asker) is some(own_key)
-    and old_keys.put_under(
+    and history.put_under(
       saved[given_at],
       asker,
-      old_keys.page(saved[given_at], own_key, since, limit).steps,
+      history.page(saved[given_at], own_key, since, limit).steps,
       under,
     ).has(step)
 
@@ -147,13 +147,13 @@ pub proof fn history_gives_no_earlier_key(
 }
 
 // A device that was offline since `then` can open every step of its history once it has caught up:
-// it had the key at the time, or its catch-up leads there. `old_keys.put_under` claims that it gets
+// it had the key at the time, or its catch-up leads there. `history.put_under` claims that it gets
 // the same notebook keys whatever they go under.
 pub proof fn a_caught_up_device_opens_its_history(
   saved: [Notebook],
   device: Device,
   since: Epoch,
-  limit: PageSize,
+  limit: StepsPerPage,
   under: Under,
   step: Delivery,
   then: Int,
@@ -161,10 +161,10 @@ pub proof fn a_caught_up_device_opens_its_history(
 ) {
   require are_successive(saved), 0 <= then <= now < saved.size
   require saved[now].tree.own_key(device) is some(own_key)
-    and old_keys.put_under(
+    and history.put_under(
       saved[now],
       device,
-      old_keys.page(saved[now], own_key, since, limit).steps,
+      history.page(saved[now], own_key, since, limit).steps,
       under,
     ).has(step)
 
@@ -185,7 +185,7 @@ pub proof fn history_misses_no_key(
   saved: [Notebook],
   device: Device,
   since: Epoch,
-  limit: PageSize,
+  limit: StepsPerPage,
   then: Int,
   now: Int,
 ) {
@@ -195,9 +195,9 @@ pub proof fn history_misses_no_key(
 
   spec wanted = key.notebook_key(saved[then].tree.epoch)
   claim saved[now].tree.own_key(device) is some(own_key)
-    and (old_keys.page(saved[now], own_key, since, limit).steps
+    and (history.page(saved[now], own_key, since, limit).steps
         .has(Delivery { key: wanted, under: own_key })
-      or (old_keys.page(saved[now], own_key, since, limit).next is some(next)
+      or (history.page(saved[now], own_key, since, limit).next is some(next)
         and since < next < wanted.epoch))
 
   empty_epochs_are_right(saved, then, now)

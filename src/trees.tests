@@ -1,4 +1,4 @@
-// Helpers for the tests that need a tree with a history.
+// Helpers for the tests that need a tree that has been through some batches.
 import ./key { Key }
 import ./key_tree { KeyTree }
 import ./node { Device, Node }

@@ -9,13 +9,13 @@ import ./node { Device, Node }
 import ./notebook { Notebook }
 import ./plan { Delivery }
 
-pub type PageSize = Int where 1 <= it <= 1_000
+pub type StepsPerPage = Int where 1 <= it <= 1_000
 
 // `next` is the last step's epoch, if more remain.
 pub data Page { steps: List<Delivery>, next: Epoch? }
 
 // The oldest keys after epoch `since` that the member with this own key may read.
-pub fn page(notebook: Notebook, own_key: Key, since: Epoch, limit: PageSize) -> Page {
+pub fn page(notebook: Notebook, own_key: Key, since: Epoch, limit: StepsPerPage) -> Page {
   claim has_just(result.steps, notebook, own_key, since, result.next else notebook.tree.epoch)
   claim result.steps.size <= limit
 
