@@ -11,8 +11,8 @@ import ./instructions { Plan }
 import ./key { Epoch, Key }
 import ./key_tree { KeyTree }
 import ./node { Device }
-import ./notebook { Notebook }
-import ./notebooks { ReadsFrom }
+import ./notebook { Notebook, Share }
+import ./notebooks
 import ./plan
 import ./retries { NeedsKey }
 import ./state { database, State }
@@ -21,12 +21,13 @@ pub fn add_routes(edit router: http.Router<Text>) {
   router.write("POST /notebooks/:id/batches", run_batch)
 }
 
-// `shared` has a default so that a reply which was stored without it can still be repeated.
+// `shared` lists the shares that this batch applied. It has a default so that a reply which was
+// stored without it can still be repeated.
 data BatchReply is Json {
   removed: List<Device>,
   retired_keys: List<Text>,
   plan: Plan,
-  shared: List<ReadsFrom> = [],
+  shared: List<Share> = [],
 }
 
 // `since` is the last epoch that the app carried out.

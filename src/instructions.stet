@@ -48,15 +48,15 @@ pub fn plan_of(tree: KeyTree, since: Epoch) -> Plan {
     == if tree.size() == 0 { none } else { some(key.notebook_key(tree.epoch).label()) }
   claim result.deliveries == steps_of(plan.deliveries(tree, since))
 
-  // `new_keys` has each newer shared key once, and nothing else.
+  // `new_keys` has each newer key that's delivered, once, and nothing else.
   claim result.new_keys.all_distinct(name => name)
   claim every label: Key {
-    if tree.is_shared_key(label) and label.epoch > since { result.new_keys.has(label.label()) }
+    if tree.is_delivered_key(label) and label.epoch > since { result.new_keys.has(label.label()) }
   }
 
   claim every name in result.new_keys {
     any label: Key {
-      name == label.label() and tree.is_shared_key(label) and label.epoch > since
+      name == label.label() and tree.is_delivered_key(label) and label.epoch > since
     }
   }
 

@@ -101,7 +101,7 @@ pub spec fn KeyTree.is_own_key(self, device: Device, label: Key) -> Bool {
 }
 
 // Whether this is a key that the app makes and delivers: a branch's, or the notebook key.
-pub spec fn KeyTree.is_shared_key(self, label: Key) -> Bool {
+pub spec fn KeyTree.is_delivered_key(self, label: Key) -> Bool {
   @top is some(top) and (top.has_branch(label) or (label.epoch == @epoch and label.serial == 0))
 }
 

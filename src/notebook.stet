@@ -12,17 +12,19 @@ pub type Name = Text where 1 <= it.size <= 200
 pub type Notebook {
   pub readonly name: Name,
   pub readonly tree: KeyTree = KeyTree(),
+  // These three are the queue.
   pub readonly leaving: Set<Device> = Set(),
   pub readonly joining: Set<Device> = Set(),
   pub readonly sharing: Map<Device, Epoch> = Map(),
-  // The shares that have taken effect, by the member's own key. That's shorter than its name, and
-  // a name that joins again has another.
-  pub readonly shared: Map<Key, Epoch> = Map(),
+  // The shares of all past batches, by the member's own key. That's shorter than its name, and a
+  // name that joins again has another.
+  pub readonly shares_in_effect: Map<Key, Epoch> = Map(),
   // The past epochs, from 1 on, that had no devices and so no notebook key.
   pub readonly empty_epochs: Set<Epoch> = Set(),
 }
 
-pub Notebook is store.Row
+// Stored data has this field under its earlier name.
+pub Notebook is store.Row { shares_in_effect as "shared" }
 
 pub fn Notebook.new(name: Name) -> Notebook {
   claim result.is_sound()
@@ -32,7 +34,9 @@ pub fn Notebook.new(name: Name) -> Notebook {
 
 // The earliest epoch whose notebook key the member with this own key may have. That key was made by
 // the batch that added it.
-pub fn Notebook.reads_from(self, own_key: Key) -> Epoch { @shared.get(own_key) else own_key.epoch }
+pub fn Notebook.reads_from(self, own_key: Key) -> Epoch {
+  @shares_in_effect.get(own_key) else own_key.epoch
+}
 
 // A number is a position in the list of removals, of joins or of shares.
 pub type Refusal =
@@ -194,11 +198,17 @@ pub fn Notebook.after_batch(self) -> Notebook {
   var empty_epochs = copy @empty_epochs
   if @tree.top is none and @tree.epoch > 0 { empty_epochs.add(@tree.epoch) }
 
-  Notebook { name: @name, tree, sharing: Map(), shared: @shared_in(tree), empty_epochs }
+  Notebook {
+    name: @name,
+    tree,
+    sharing: Map(),
+    shares_in_effect: @shares_after(tree),
+    empty_epochs,
+  }
 }
 
 // The shares that are in effect once the batch has made this tree.
-fn Notebook.shared_in(self, tree: KeyTree) -> Map<Key, Epoch> {
+fn Notebook.shares_after(self, tree: KeyTree) -> Map<Key, Epoch> {
   claim every label, _ in result {
     any device: Device { tree.is_own_key(device, label) }
   }
@@ -206,30 +216,31 @@ fn Notebook.shared_in(self, tree: KeyTree) -> Map<Key, Epoch> {
   claim if tree.is_sound() {
     every device: Device, label: Key {
       if tree.is_own_key(device, label) {
-        result.get(label) == (@sharing.get(device) else @shared.get(label))
+        result.get(label) == (@sharing.get(device) else @shares_in_effect.get(label))
       }
     }
   }
 
   proof if tree.is_sound() { key_tree.own_keys_are_private(tree) }
-  var shared = Map<Key, Epoch>()
+  var in_effect = Map<Key, Epoch>()
   leaves = tree.leaves()
   for at, leaf in leaves {
-    invariant every label, from in shared {
+    invariant every label, from in in_effect {
       any device: Device {
-        tree.is_own_key(device, label) and (@sharing.get(device) else @shared.get(label)) == from
+        tree.is_own_key(device, label)
+          and (@sharing.get(device) else @shares_in_effect.get(label)) == from
       }
     }
 
     invariant every done in leaves[..at] {
-      if @sharing.has(done.device) or @shared.has(done.key) { shared.has(done.key) }
+      if @sharing.has(done.device) or @shares_in_effect.has(done.key) { in_effect.has(done.key) }
     }
 
-    from = @sharing.get(leaf.device) else @shared.get(leaf.key) else continue
-    shared[leaf.key] = from
+    from = @sharing.get(leaf.device) else @shares_in_effect.get(leaf.key) else continue
+    in_effect[leaf.key] = from
   }
 
-  shared
+  in_effect
 }
 
 // The terms that claims use.
@@ -324,7 +335,7 @@ pub spec fn Notebook.is_sound(self) -> Bool {
     and @tree.size() <= 5_000
     and @size_after_batch() <= 5_000
     and (every device, from in @sharing { @gains_by(device, from) })
-    and (every own_key, from in @shared { @tree.uses(own_key) and from < own_key.epoch })
+    and (every own_key, from in @shares_in_effect { @tree.uses(own_key) and from < own_key.epoch })
     and (every epoch in @empty_epochs { epoch < @tree.epoch })
     and (every device in @leaving { @tree.includes(device) })
     and every device in @joining { @leaving.has(device) or not @tree.includes(device) }
@@ -372,7 +383,8 @@ pub spec fn Notebook.is_batch_of(self, before: Notebook) -> Bool {
 }
 
 pub spec fn Notebook.has_same_past(self, before: Notebook) -> Bool {
-  identical(@shared, before.shared) and identical(@empty_epochs, before.empty_epochs)
+  identical(@shares_in_effect, before.shares_in_effect)
+    and identical(@empty_epochs, before.empty_epochs)
 }
 
 // Each device reads just what it was due to, and no earlier epoch gains or loses its key.

@@ -7,7 +7,7 @@ import ./access
 import ./inputs { NoQuery }
 import ./key { Epoch }
 import ./node { Device }
-import ./notebook { Name, Notebook }
+import ./notebook { Name, Notebook, Share }
 import ./state { database }
 
 pub fn add_routes(edit router: http.Router<Text>) {
@@ -79,18 +79,19 @@ fn show(caller: SignedIn<Text>, request: Request, id: Str) -> Summary {
   })
 }
 
-pub data ReadsFrom is Json { device: Device, from: Epoch }
-
-pub fn queued_shares(of: Notebook) -> List<ReadsFrom> {
-  of.sharing.map((device, from) => ReadsFrom { device, from }).sorted_by(share => share.device[..])
+pub fn queued_shares(of: Notebook) -> List<Share> {
+  of.sharing.map((device, from) => Share { device, from }).sorted_by(share => share.device[..])
 }
+
+// How far back a member reads is sent in the same form as a share, whether or not it has had one.
+type ReadsFrom = Share
 
 data Devices is Json {
   devices: List<Device>,
   leaving: List<Device>,
   joining: List<Device>,
   reads_from: List<ReadsFrom>,
-  sharing: List<ReadsFrom>,
+  sharing: List<Share>,
 }
 
 fn show_devices(caller: SignedIn<Text>, request: Request, id: Str) -> Devices {

@@ -25,7 +25,7 @@ pub fn deliveries(tree: KeyTree, since: Epoch) -> List<Delivery> {
 
   // It delivers every newer key but the devices' own.
   claim every label: Key {
-    result.any(step => step.key == label) == (tree.is_shared_key(label) and label.epoch > since)
+    result.any(step => step.key == label) == (tree.is_delivered_key(label) and label.epoch > since)
   }
 
   // Each new branch's key goes out once under each of its sides, and the notebook key goes out
