@@ -85,10 +85,10 @@ fn raised(notebook: Notebook, top: Node, device: Device, steps: [Delivery]) -> L
       and top.includes(device)
       and are_own_steps(steps, notebook, device) {
     every step in result {
-      top.has_node(step.under, device, true)
+      top.has_node(step.under, :above, device)
         and (step.under == top.key() or not all_may_read(notebook, top, step.key.epoch))
         and every other: Device {
-          top.has_node(step.under, other, false) or notebook.may_read(other, step.key.epoch)
+          top.has_node(step.under, :not_above, other) or notebook.may_read(other, step.key.epoch)
         }
     }
   }

@@ -91,7 +91,7 @@ pub spec fn KeyTree.uses(self, label: Key) -> Bool {
 
 // A device holds the notebook key, and the keys from its leaf up to the top.
 pub spec fn KeyTree.gives(self, device: Device, label: Key) -> Bool {
-  node.has_node(@top, label, device, true)
+  node.has_node(@top, label, :above, device)
     or (@includes(device) and label.epoch == @epoch and label.serial == 0)
 }
 

@@ -205,7 +205,7 @@ pub fn Node.without(
 
   claim is_made_from(result, self, none, old maker, maker)
   claim every key: Key, device: Device {
-    if key.epoch < maker.epoch and leaving.has(device) { not has_node(result, key, device, true) }
+    if key.epoch < maker.epoch and leaving.has(device) { not has_node(result, key, :above, device) }
   }
 
   claim every device: Device {
@@ -261,7 +261,7 @@ pub spec fn Node.includes(self, device: Device) -> Bool {
 
 // Whether this is the device's own key.
 pub spec fn Node.has_leaf(self, device: Device, key: Key) -> Bool {
-  claim if result { @has_node(key, device, true) }
+  claim if result { @has_node(key, :above, device) }
 
   match self {
     :leaf(leaf) => leaf.device == device and leaf.key == key
@@ -351,14 +351,17 @@ pub spec fn Node.copies_of(self, key: Key) -> Int {
   here + branch.taller.copies_of(key) + branch.shorter.copies_of(key)
 }
 
-// Whether a node has this key, and has the device below it (`is_holder`) or doesn't.
-pub spec fn Node.has_node(self, key: Key, device: Device, is_holder: Bool) -> Bool {
-  claim if result { @copies_of(key) > 0 }
-  claim if result and is_holder { @includes(device) }
+// A device holds the keys of just the nodes that are above it, which include its own leaf.
+pub type Position = above | not_above
 
-  if @key() == key and @includes(device) == is_holder { return true }
+// Whether a node has this key, and is in that position to the device.
+pub spec fn Node.has_node(self, key: Key, position: Position, device: Device) -> Bool {
+  claim if result { @copies_of(key) > 0 }
+  claim if result and position is :above { @includes(device) }
+
+  if @key() == key and @includes(device) == (position is :above) { return true }
   :branch(branch) = self else return false
-  branch.taller.has_node(key, device, is_holder) or branch.shorter.has_node(key, device, is_holder)
+  branch.taller.has_node(key, position, device) or branch.shorter.has_node(key, position, device)
 }
 
 pub spec fn leaves_of(tree: Node?, device: Device) -> Int { tree?.leaves_of(device) else 0 }
@@ -373,8 +376,8 @@ pub spec fn has_side(tree: Node?, key: Key, side: Key) -> Bool {
 
 pub spec fn copies_of(tree: Node?, key: Key) -> Int { tree?.copies_of(key) else 0 }
 
-pub spec fn has_node(tree: Node?, key: Key, device: Device, is_holder: Bool) -> Bool {
-  tree is some(top) and top.has_node(key, device, is_holder)
+pub spec fn has_node(tree: Node?, key: Key, position: Position, device: Device) -> Bool {
+  tree is some(top) and top.has_node(key, position, device)
 }
 
 // Each node of `tree` either has a key that the maker handed out between `before` and `after`, or
@@ -393,9 +396,9 @@ pub spec fn is_made_from(
       is_new = key.epoch == after.epoch and before.made < key.serial <= after.made
       copies_of(tree, key) <= copies_of(a, key) + copies_of(b, key) + if is_new { 1 } else { 0 }
     }
-    and every key: Key, device: Device, is_holder: Bool {
-      if key.epoch < after.epoch and has_node(tree, key, device, is_holder) {
-        has_node(a, key, device, is_holder) or has_node(b, key, device, is_holder)
+    and every key: Key, position: Position, device: Device {
+      if key.epoch < after.epoch and has_node(tree, key, position, device) {
+        has_node(a, key, position, device) or has_node(b, key, position, device)
       }
     }
     and every key: Key, side: Key {
@@ -410,7 +413,7 @@ pub proof fn holds_or_lacks(tree: Node?) {
   decreases (tree?.height() else 0)
 
   claim every key: Key, device: Device {
-    (holds, lacks) = (has_node(tree, key, device, true), has_node(tree, key, device, false))
+    (holds, lacks) = (has_node(tree, key, :above, device), has_node(tree, key, :not_above, device))
     copies = copies_of(tree, key)
     (copies > 0) == (holds or lacks) and (copies > 1 or not (holds and lacks))
   }
@@ -461,7 +464,7 @@ pub proof fn has_one_own_key(tree: Node, device: Device) {
 // No other device holds a device's own key.
 pub proof fn own_key_is_private(tree: Node, device: Device, key: Key) {
   claim every other: Device {
-    if tree.has_leaf(device, key) and tree.has_node(key, other, true) {
+    if tree.has_leaf(device, key) and tree.has_node(key, :above, other) {
       other == device or tree.copies_of(key) > 1
     }
   }

@@ -109,7 +109,7 @@ fn climb(top: Node, device: Device, since: Epoch) -> CatchUp? {
       and top.has_leaf(device, found.device_key)
       and found.steps.size <= top.height()
       and every step in found.steps {
-        is_edge(step, top) and step.key.epoch > since and top.has_node(step.under, device, true)
+        is_edge(step, top) and step.key.epoch > since and top.has_node(step.under, :above, device)
       }
   }
 
@@ -187,14 +187,14 @@ pub spec fn reaches(steps: [Delivery], tree: KeyTree, device: Device, since: Epo
 spec fn climbs(steps: [Delivery], top: Node, device: Device, since: Epoch) -> Bool {
   start = highest_known(top, device, since)
   leads(steps, start, top.key()) and every label: Key {
-    if top.has_node(label, device, true) and label.epoch > since { leads(steps, start, label) }
+    if top.has_node(label, :above, device) and label.epoch > since { leads(steps, start, label) }
   }
 }
 
 // Where a device starts: at a key of its own that it had by epoch `since`, or else at its leaf.
 pub spec fn highest_known(top: Node, device: Device, since: Epoch) -> Key {
   claim if top.includes(device) {
-    top.has_node(result, device, true) and (result.epoch <= since or top.has_leaf(device, result))
+    top.has_node(result, :above, device) and (result.epoch <= since or top.has_leaf(device, result))
   }
 
   :branch(branch) = top else return top.key()
@@ -209,7 +209,7 @@ pub spec fn highest_known(top: Node, device: Device, since: Epoch) -> Key {
 // Both keys are in the tree, and each device either lacks `under` or holds `key`.
 spec fn is_edge(step: Delivery, top: Node) -> Bool {
   top.copies_of(step.key) > 0 and top.copies_of(step.under) > 0 and every device: Device {
-    top.has_node(step.under, device, false) or top.has_node(step.key, device, true)
+    top.has_node(step.under, :not_above, device) or top.has_node(step.key, :above, device)
   }
 }
 
