@@ -38,6 +38,11 @@ pub fn Notebook.reads_from(self, own_key: Key) -> Epoch {
   @shares_in_effect.get(own_key) else own_key.epoch
 }
 
+pub type BatchEpoch = Int where it >= 1
+
+// Asks that a device may read the notebook keys from this epoch on.
+pub data Share { device: Device, from: BatchEpoch }
+
 // A number is a position in the list of removals, of joins or of shares.
 pub type Refusal =
   | not_a_member(Size)
@@ -47,8 +52,8 @@ pub type Refusal =
 
 pub type ShareRefusal = future_epoch | leaving | not_a_member
 
-// Returns the notebook with all of one request queued.
-pub fn Notebook.with_changes(
+// Returns the notebook with all of one request queued: its removals, its joins and then its shares.
+pub fn Notebook.with_request(
   self,
   removals: [Device],
   joins: [Device],
@@ -60,12 +65,12 @@ pub fn Notebook.with_changes(
 
   claim if succeeds and @is_sound() { result.has_shared(self, removals, joins, shares) }
 
-  @with_queued(removals, joins).with_shares(shares)
+  @with_removals_and_joins(removals, joins).with_shares(shares)
 }
 
 // Returns the notebook with these changes queued, the removals first. Removing a device that's
 // only queued to join cancels its join. Any removal drops the device's queued share.
-pub fn Notebook.with_queued(self, removals: [Device], joins: [Device]) -> Notebook {
+fn Notebook.with_removals_and_joins(self, removals: [Device], joins: [Device]) -> Notebook {
   claim if succeeds and @is_sound() { result.is_sound() }
   claim if succeeds { result.has_queued(self, removals, joins) }
   claim if succeeds { identical(result.tree, @tree) and result.has_same_past(self) }
@@ -105,13 +110,8 @@ pub fn Notebook.with_queued(self, removals: [Device], joins: [Device]) -> Notebo
   Notebook { ..self, leaving, joining, sharing }
 }
 
-pub type BatchEpoch = Int where it >= 1
-
-// Asks that a device may read the notebook keys from this epoch on.
-pub data Share { device: Device, from: BatchEpoch }
-
 // Returns the notebook with these shares queued, apart from those that would add nothing.
-pub fn Notebook.with_shares(take self, shares: [Share]) -> Notebook {
+fn Notebook.with_shares(take self, shares: [Share]) -> Notebook {
   claim if succeeds {
     identical(result, Notebook { ..self, sharing: result.sharing })
   }
@@ -164,16 +164,8 @@ pub fn Notebook.has_queued_changes(self) -> Bool {
 
 // Runs everything that's queued as one batch.
 pub fn Notebook.after_batch(self) -> Notebook {
-  claim if @is_sound() { result.is_sound() and result.tree.follows(@tree, @leaving) }
-  claim result.tree.keeps_own_keys(@tree, @leaving) and result.tree.keeps_sides(@tree)
-  claim result.tree.makes_few_keys(@tree, @leaving, @joining.size)
-  claim result.leaving.is_empty() and result.joining.is_empty() and result.sharing.is_empty()
-  claim if @is_sound() { result.extends_past_of(self) }
-
-  claim every device: Device {
-    result.tree.includes(device)
-      == (@joining.has(device) or (@tree.includes(device) and not @leaving.has(device)))
-  }
+  claim result.has_run_queue_of(self)
+  claim if @is_sound() { result.is_sound() and result.is_batch_of(self) }
 
   proof if @tree.top is some(top) { node.leaves_add_up(top, @leaving) }
   tree = @tree.after_batch(@leaving, @joining.keys())
@@ -201,6 +193,8 @@ pub fn Notebook.after_batch(self) -> Notebook {
   Notebook {
     name: @name,
     tree,
+    leaving: Set(),
+    joining: Set(),
     sharing: Map(),
     shares_in_effect: @shares_after(tree),
     empty_epochs,
@@ -243,7 +237,8 @@ fn Notebook.shares_after(self, tree: KeyTree) -> Map<Key, Epoch> {
   in_effect
 }
 
-// The terms that claims use.
+// The terms that claims use. They say 5_000, as README.md does, and not `max_devices`, so that a
+// slip in that constant fails the proofs and doesn't just change what they prove.
 
 pub spec fn Notebook.knows(self, device: Device) -> Bool {
   @tree.includes(device) or @joining.has(device)
@@ -366,20 +361,22 @@ pub spec fn Notebook.may_replace(self, before: Notebook) -> Bool {
   }
 }
 
+// All that a batch guarantees, if `before` is sound.
 pub spec fn Notebook.is_batch_of(self, before: Notebook) -> Bool {
-  @tree.follows(before.tree, before.leaving)
-    and @tree.keeps_own_keys(before.tree, before.leaving)
+  @has_run_queue_of(before)
+    and @tree.follows(before.tree, before.leaving)
+    and @extends_past_of(before)
+}
+
+// What a batch guarantees even if `before` isn't sound.
+pub spec fn Notebook.has_run_queue_of(self, before: Notebook) -> Bool {
+  @tree.keeps_own_keys(before.tree, before.leaving)
     and @tree.keeps_sides(before.tree)
     and @tree.makes_few_keys(before.tree, before.leaving, before.joining.size)
     and @leaving.is_empty()
     and @joining.is_empty()
     and @sharing.is_empty()
-    and @extends_past_of(before)
-    and every device: Device {
-      @tree.includes(device)
-        == (before.joining.has(device)
-          or (before.tree.includes(device) and not before.leaving.has(device)))
-    }
+    and every device: Device { @tree.includes(device) == before.will_have(device) }
 }
 
 pub spec fn Notebook.has_same_past(self, before: Notebook) -> Bool {

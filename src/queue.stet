@@ -88,7 +88,7 @@ fn save_queued(edit state: State, edit tx: Tx, id: Str, changes: Changes) -> Sum
 
   viewer = access.writer_for(tx)
   before = access.notebook(state, viewer, id)
-  after = before.with_changes(changes.remove, changes.join, changes.share) catch refusal {
+  after = before.with_request(changes.remove, changes.join, changes.share) catch refusal {
     fail refused(refusal)
   }
 
