@@ -190,7 +190,7 @@ pub fn Notebook.after_batch(self) -> Notebook {
   var empty_epochs = copy @empty_epochs
   if @tree.top is none and @tree.epoch > 0 { empty_epochs.add(@tree.epoch) }
 
-  Notebook {
+  after = Notebook {
     name: @name,
     tree,
     leaving: Set(),
@@ -199,6 +199,10 @@ pub fn Notebook.after_batch(self) -> Notebook {
     shares_in_effect: @shares_after(tree),
     empty_epochs,
   }
+
+  prove after.has_run_queue_of(self)
+  prove if @is_sound() { after.extends_past_of(self) }
+  after
 }
 
 // The shares that are in effect once the batch has made this tree.
