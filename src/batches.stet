@@ -44,6 +44,7 @@ fn run_batch(
 ) -> Response {
   // Without its key, only `since` keeps a retry from running a second batch.
   claim never uses saved_state.Database.change except [run_without_key]
+  claim before run_without_key(_, _, carried_out) { carried_out is not none }
 
   query.refuse_any(request)
   since = inputs.optional_body(sent, body)?.since
@@ -51,6 +52,7 @@ fn run_batch(
     request,
     caller,
     with_key: (state, tx) => save_batch(edit state, edit tx, id, since),
+    may_go_without_key: since is not none,
     without_key: () => run_without_key(caller, id, since),
   )
 
@@ -58,9 +60,10 @@ fn run_batch(
 }
 
 fn run_without_key(caller: SignedIn<Text>, id: Str, since: Epoch?) -> BatchReply {
-  claim if succeeds { result.removed.size > 0 and since == result.plan.since }
+  claim if succeeds {
+    result.removed.size > 0 and (since is none or since == result.plan.since)
+  }
 
-  if since is none { fail NeedsKey {} }
   database.change(caller, (state, tx) => {
     reply = save_batch(edit state, edit tx, id, since)
     if reply.removed.is_empty() { fail NeedsKey {} }  // Failing undoes the batch.

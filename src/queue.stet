@@ -10,7 +10,7 @@ import ./inputs { NoQuery }
 import ./node { Device }
 import ./notebook { Refusal, Share, ShareRefusal }
 import ./notebooks { Summary }
-import ./retries { NeedsKey }
+import ./retries
 import ./state { database, State }
 
 pub fn add_routes(edit router: http.Router<Text>) {
@@ -40,20 +40,21 @@ fn queue_changes(
 ) -> Response {
   // A join or a share is never saved without its key, since a retry would repeat it.
   claim never uses saved_state.Database.change except [queue_without_key]
-  claim before saved_state.Database.change(_) {
-    not changes.remove.is_empty() and changes == Changes { remove: changes.remove }
+  claim before queue_without_key(_, _, removals) {
+    not removals.is_empty() and changes == Changes { remove: removals }
   }
 
   retries.write(
     request,
     caller,
     with_key: (state, tx) => save_queued(edit state, edit tx, id, changes),
-    without_key: () => queue_without_key(caller, id, changes),
+    may_go_without_key: changes.only_removes(),
+    without_key: () => queue_without_key(caller, id, changes.remove),
   )
 }
 
-fn queue_without_key(caller: SignedIn<Text>, id: Str, changes: Changes) -> Summary {
-  if not changes.only_removes() { fail NeedsKey {} }
+fn queue_without_key(caller: SignedIn<Text>, id: Str, removals: [Device]) -> Summary {
+  changes = Changes { remove: removals }
   database.change(caller, (state, tx) => save_queued(edit state, edit tx, id, changes))
 }
 

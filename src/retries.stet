@@ -8,22 +8,23 @@ import server/http { Request, Response, SignedIn }
 import server/saved_state
 import ./state { database, State }
 
-// The request isn't one that may be saved without its key.
+// The change turned out not to be a removal.
 pub data NeedsKey {}
 
-// Saves a change under the request's key, and replies with its result. If the key may be why that's
-// refused, it calls `without_key`. That either saves the change by `database.change`, which ignores
-// the key, or fails with NeedsKey to let the refusal stand.
+// Saves a change under the request's key, and replies with its result. If it `may_go_without_key`,
+// and the key may be why it's refused, this calls `without_key`. That either saves the change by
+// `database.change`, which ignores the key, or fails with NeedsKey to let the refusal stand.
 pub fn write<T: Json + Copy + Owned>(
   request: Request,
   caller: SignedIn<Text>,
   with_key: saved_state.Edit<State, T>,
+  may_go_without_key: Bool,
   without_key: fn() -> T fails NeedsKey | error.Error,
 ) -> Response {
   database.write(request, caller, (state, tx) => {
     http.json_of(200, with_key(edit state, edit tx))
   }) catch refusal {
-    if not may_be_for_key(refusal, request) { fail refusal }
+    if not (may_go_without_key and may_be_for_key(refusal, request)) { fail refusal }
     http.json_of(200, without_key() catch NeedsKey(_) { fail refusal })
   }
 }

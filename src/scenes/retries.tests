@@ -1,13 +1,23 @@
 // Sending a write again under an idempotency key that was remembered.
-import server/scenarios { wait }
+import server/scenarios { Reply, wait }
 import ../main { with_server }
 import ./helpers {
   all_that_shows, change_devices, changes_json, create_notebook, expect_refusal, keyed, log_in,
   new_notebook, notebook_of_four, queue, restart_after_crash, restart_after_power_loss, run_batch,
-  share_with, sign_up,
+  send_login, share_with, sign_up,
 }
 
 with scenarios
+
+// A TestClient sends each header only once, so this writes the request by hand.
+fn post_with_two_keys(token: Str, path: Str, body: Str) -> Reply {
+  request = "POST {path} HTTP/1.1\r\nHost: 127.0.0.1\r\nAuthorization: Bearer {token}\r\n"
+    + "Idempotency-Key: a\r\nIdempotency-Key: b\r\nContent-Length: {body.size}\r\n\r\n{body}"
+  scenarios.connect_to("raw", scenarios.port)
+  reply = scenarios.write_bytes("raw", request, 1s)
+  scenarios.close("raw")
+  reply
+}
 
 test "a notebook is made once for each idempotency key, even across a crash" {
   with_server(() => {
@@ -122,5 +132,24 @@ test "the retry of a batch whose reply was too large to keep is refused, and `pl
     expect_refusal(retried, 409, "already_done")
     expect retried.header("x-already-done") == "1"
     expect ann.get("{path}/plan?since=0").body == first.json_at("plan")
+  })
+}
+
+test "a write that has two idempotency keys is refused" {
+  with_server(() => {
+    path = notebook_of_four(sign_up("ann"))
+    token = send_login("/login", "ann").text_at("token")
+    refusals = [
+      ("queue", `{"join":["e"]}`, "odd_key"),
+      ("batches", "", "odd_key"),
+      // These have their header read again, to see if they may go without it.
+      ("queue", `{"remove":["a"]}`, "bad_request"),
+      ("batches", `{"since":1}`, "bad_request"),
+    ]
+
+    for (route, body, code) in refusals {
+      refused = post_with_two_keys(token, "{path}/{route}", body)
+      expect refused.contains(code) and refused.contains("idempotency-key")
+    }
   })
 }
