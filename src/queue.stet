@@ -102,6 +102,7 @@ fn save_queued(edit state: State, edit tx: Tx, id: Str, changes: Changes) -> Sum
       or after.sharing != before.sharing {
     state.notebooks.put(viewer.row_id(id), Private(tx.user_id, after))
   } else {
+    // The notebook that stays in the store has the same queue, so the claims hold of it too.
     prove every device: Device {
       after.leaving.has(device) == before.leaving.has(device)
         and after.joining.has(device) == before.joining.has(device)
